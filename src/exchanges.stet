@@ -1,4 +1,6 @@
-// One request from a monitor to a server, and its reply.
+// One request from a monitor to a server and its reply, and what that shows about the server's
+// clock.
+import ./ranges { Range }
 
 // An NTP timestamp, which counts ticks of 2^-32 s since 1900, and rolls over every 136 years.
 pub type Timestamp = u64
@@ -9,4 +11,98 @@ pub data Exchange {
   server_received: Timestamp,
   server_sent: Timestamp,
   monitor_received: Timestamp,
+}
+
+pub table Flaw         | message: Str {
+  monitor_ran_backward | "the reply arrived before the request was sent"
+  server_ran_backward  | "the server replied before it had the request"
+  held_too_long        | "the server held the request for longer than the round trip"
+}
+
+pub type Measurement = possible(Range) | impossible(Flaw)
+
+// The ticks from one timestamp to another, going the shorter way round the counter.
+fn elapsed(from: Timestamp, to: Timestamp) -> Int { Int.wrap(to -% from) }
+
+// Returns every offset that fits the exchange. Nothing says how the network's delay was split
+// between the two directions, so the range is as wide as that delay.
+pub fn Exchange.measure(self) -> Measurement {
+  round_trip = elapsed(@monitor_sent, @monitor_received)
+  held = elapsed(@server_received, @server_sent)
+  if round_trip < 0 { return :impossible(:monitor_ran_backward) }
+  if held < 0 { return :impossible(:server_ran_backward) }
+  if held > round_trip { return :impossible(:held_too_long) }
+
+  // Timestamps only give an offset modulo 136 years. Placing the range by its middle, and not by
+  // each end, keeps it in one piece, and as near to zero as it can be.
+  delay = round_trip - held
+  half = delay / 2
+  middle = elapsed(@monitor_sent +% u64(half), @server_received)
+  high = i128(middle) + half
+  :possible(Range { low: high - delay, high })
+}
+
+// Whether the counter rolls over between the first timestamp and any of the others.
+pub fn Exchange.straddles_rollover(self) -> Bool {
+  [@server_received, @server_sent, @monitor_received].any(
+    other => (elapsed(@monitor_sent, other) < 0) != (other < @monitor_sent)
+  )
+}
+
+pub fn Exchange.shifted(self, ticks: u64) -> Exchange {
+  Exchange {
+    monitor_sent: @monitor_sent +% ticks,
+    server_received: @server_received +% ticks,
+    server_sent: @server_sent +% ticks,
+    monitor_received: @monitor_received +% ticks,
+  }
+}
+
+pub proof fn shifting_changes_nothing(exchange: Exchange, ticks: u64) {
+  claim exchange.shifted(ticks).measure() == exchange.measure()
+}
+
+// What the counter shows at a time that's counted with no rollover.
+spec fn reading(time: Int) -> Int { time.floor_mod(1 << 64) }
+
+// Whether these are the timestamps of a request that left at `start`, took `outward` ticks to reach
+// a server that was `offset` ahead, stayed for `held`, and took `homeward` to come back.
+spec fn records(exchange: Exchange, offset: Int, outward: Int, held: Int, homeward: Int) -> Bool {
+  start = exchange.monitor_sent
+  outward >= 0
+    and held >= 0
+    and homeward >= 0
+    and outward + held + homeward < (1 << 63)
+    and exchange.server_received == reading(start + outward + offset)
+    and exchange.server_sent == reading(start + outward + held + offset)
+    and exchange.monitor_received == reading(start + outward + held + homeward)
+}
+
+// An exchange that really happened is kept, and its range is exactly what the delays leave open.
+// 2^62 ticks is 34 years.
+pub proof fn real_exchange_is_measured(
+  exchange: Exchange,
+  offset: Int,
+  outward: Int,
+  held: Int,
+  homeward: Int,
+) {
+  require records(exchange, offset, outward, held, homeward), -(1 << 62) < offset < (1 << 62)
+
+  claim exchange.measure() is :possible(range)
+    and range.low == offset - homeward
+    and range.high == offset + outward
+}
+
+// An exchange that's kept could really have happened, with any offset in its range.
+pub proof fn kept_exchange_is_possible(exchange: Exchange, range: Range, offset: ranges.Offset) {
+  require exchange.measure() == :possible(range), range.holds(offset)
+
+  claim records(
+    exchange,
+    offset,
+    outward: range.high - offset,
+    held: reading(exchange.server_sent - exchange.server_received),
+    homeward: offset - range.low,
+  )
 }
