@@ -1,0 +1,60 @@
+// These tests count in whole seconds, and allow two either way.
+const limit_ms = 2000
+
+fn seconds(low: Int, high: Int) -> Range {
+  Range { low: i128(low) * ranges.ticks_per_second, high: i128(high) * ranges.ticks_per_second }
+}
+
+// Monitors named a, b, c and so on, with these ranges.
+fn panel(ends: [(Int, Int)]) -> List<View> {
+  List.filled_by(ends.size, i => View {
+    monitor: "{Char(u8(Int('a') + i))}",
+    range: seconds(ends[i].0, ends[i].1),
+  })
+}
+
+fn named(ends: [(Int, Int)]) -> Text {
+  dissenters(panel(ends), limit_ms).map(view => view.monitor).join(" ")
+}
+
+test "a verdict takes more than half of the monitors" {
+  expect verdict(panel([(3, 4), (3, 4), (0, 1)]), limit_ms) == :wrong
+  expect verdict(panel([(3, 4), (0, 1), (0, 1)]), limit_ms) == :right
+  expect verdict(panel([(3, 4), (3, 4), (0, 1), (0, 1)]), limit_ms) == :undecided
+  expect verdict(panel([(3, 4), (2, 9), (2, 9)]), limit_ms) == :undecided
+  expect verdict([], limit_ms) == :undecided
+}
+
+test "monitors needn't agree on which way a server is wrong" {
+  views = panel([(3, 4), (-4, -3), (0, 1)])
+  expect verdict(views, limit_ms) == :wrong and agreed_range(views) is none
+}
+
+test "a monitor with no range counts, but doesn't vote or dissent" {
+  views = panel([(3, 4)]) + [View { monitor: "mute", range: none }]
+  expect verdict(views, limit_ms) == :undecided and agreed_range(views) is none
+  expect dissenters(views + panel([(3, 4)]), limit_ms).is_empty()
+}
+
+test "the agreed range has all that a majority allow" {
+  expect agreed_range(panel([(0, 4), (2, 6), (9, 9)])) == seconds(2, 4)
+  expect agreed_range(panel([(0, 2), (2, 6)])) == seconds(2, 2)
+  expect agreed_range(panel([(0, 1), (0, 9), (8, 9)])) == seconds(0, 9)
+  expect agreed_range(panel([(0, 1), (2, 3)])) is none
+}
+
+test "a monitor dissents if it misses the agreed range, even with the same verdict" {
+  expect named([(0, 1), (0, 1), (5, 6)]) == "c"
+  expect named([(-2, -1), (0, 1), (0, 1)]) == "a"
+  expect named([(0, 1), (0, 1), (1, 6)]) == ""
+}
+
+test "a monitor dissents if it contradicts the verdict, even with no agreed range" {
+  expect named([(3, 4), (-4, -3), (0, 1)]) == "c"
+  expect named([(3, 4), (-2, -1), (0, 1)]) == "a"
+  expect named([(3, 4), (0, 1)]) == ""
+}
+
+test "two faulty monitors can't have an honest one named" {
+  expect named([(0, 1), (0, 9), (0, 9), (8, 9), (8, 9)]) == ""
+}
