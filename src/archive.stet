@@ -1,0 +1,44 @@
+// Reads saved exchanges. Each line has a server, a monitor and four timestamps.
+import codec
+import ./exchanges { Exchange }
+import ./legacy { Legacy }
+
+pub data Record { line: Int, monitor: Text, exchange: Exchange }
+
+pub type Archive { pub readonly by_server: Map<Text, List<Record>> }
+
+pub table Problem   | message: LogLine {
+  wrong_field_count | "expected a server, a monitor and four timestamps"
+  bad_name          | "a name has to be UTF-8, with no control characters"
+  bad_timestamp     | "a timestamp has to be 8 hex digits, a dot and 8 more"
+}
+
+pub fn Archive.new() -> Archive { Archive { by_server: Map() } }
+
+pub fn Archive.add_line(edit self, line: Int, text: [u8]) {
+  content = text.trim()
+  if content.is_empty() or content.starts_with("#") { return }
+  fields = content.words().list()
+  if fields.size != 6 { fail Problem.wrong_field_count }
+
+  server = parse_name(fields[0]) else fail Problem.bad_name
+  monitor = parse_name(fields[1]) else fail Problem.bad_name
+  var packed = List<u8>()
+  for field in fields[2..] {
+    packed.append(packed_timestamp(field) else fail Problem.bad_timestamp)
+  }
+
+  record = Record { line, monitor, exchange: Legacy.unpack(packed) }
+  @by_server.get_or_insert(server, []).push(record)
+}
+
+fn parse_name(field: [u8]) -> Str? {
+  name = try field.utf8()
+  if name.chars.any(c => c.is_unsafe_to_print()) { none } else { name }
+}
+
+// Returns the eight bytes of a timestamp such as eeeb0000.80000000.
+fn packed_timestamp(field: [u8]) -> List<u8>? {
+  if field.size != 17 or field[8] != '.' { return none }
+  (try codec.from_hex(field[..8])) + (try codec.from_hex(field[9..]))
+}

@@ -1,0 +1,48 @@
+const stamps = "00000001.00000002 00000003.00000004 00000005.00000006"
+
+test "a line's timestamps are unpacked in order, and filed under its server" {
+  var archive = Archive.new()
+  archive.add_line(7, " tick\tzürich  {stamps} FFFFffff.80000000 ")
+  exchange = Exchange {
+    monitor_sent: 0x1_0000_0002,
+    server_received: 0x3_0000_0004,
+    server_sent: 0x5_0000_0006,
+    monitor_received: 0xffff_ffff_8000_0000,
+  }
+
+  expect archive.by_server
+    == Map.of_pairs([("tick", [Record { line: 7, monitor: "zürich", exchange }])])
+}
+
+test "blank lines and comments are skipped" {
+  var archive = Archive.new()
+  archive.add_line(1, each("", " \t", "# saved in March", "  #"))
+  expect archive.by_server.is_empty()
+}
+
+test "a line needs exactly six fields" {
+  var archive = Archive.new()
+  expect archive.add_line(1, "tick oslo {stamps}") fails :wrong_field_count
+  expect archive.add_line(1, "tick oslo {stamps} {stamps}") fails :wrong_field_count
+}
+
+test "a timestamp of any other shape is refused" {
+  last = each(
+    "7.8",
+    "0000000700000008",
+    "00000007:00000008",
+    "0000000g.00000008",
+    "00000007.+0000008",
+    "00000007.0000000800",
+  )
+  var archive = Archive.new()
+  expect archive.add_line(1, "tick oslo {stamps} {last}") fails :bad_timestamp
+}
+
+test "a name that could garble the report is refused" {
+  bad = [u8(each(0x1b, 0xff))]
+  rest = " {stamps} 00000007.00000008"
+  var archive = Archive.new()
+  expect archive.add_line(1, concat([bad, " oslo", rest])) fails :bad_name
+  expect archive.add_line(1, concat(["tick ", bad, rest])) fails :bad_name
+}
