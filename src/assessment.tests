@@ -1,0 +1,92 @@
+import arrays
+import ./exchanges { Exchange }
+import ./samples { even_exchange, exchange_at, ordinary_day, rollover }
+
+fn from(monitor: Str, exchange: Exchange) -> Record { Record { line: 1, monitor, exchange } }
+
+fn finding_for(exchange: Exchange) -> Finding { assess([from("oslo", exchange)], 100).finding }
+
+test "each pair of verdicts has its finding" {
+  expect finding_for(even_exchange(20, 5)) == :confirmed
+  expect finding_for(even_exchange(200, 5)) == :confirmed
+  expect finding_for(even_exchange(99, 5)) == :unproven_acceptance
+  expect finding_for(even_exchange(101, 5)) == :unproven_rejection
+  expect finding_for(exchange_at(ordinary_day, [0, 100_950, 100_950, 100])) == :wrongly_accepted
+  expect finding_for(exchange_at(rollover, [-5000, 5000, 5000, 15_000])) == :wrongly_rejected
+}
+
+test "a busy monitor can't outvote two quiet ones" {
+  records = List.filled(50, from("busy", even_exchange(900, 5)))
+    + [from("oslo", even_exchange(0, 5)), from("lima", even_exchange(0, 5))]
+  assessment = assess(records, 100)
+  expect assessment.finding == :wrongly_rejected
+  expect assessment.dissenters.map(view => view.monitor) == ["busy"]
+}
+
+test "an impossible exchange sways only the old verdict" {
+  impossible = exchange_at(ordinary_day, [0, 0, 9_000_000, 10_000])
+  assessment = assess([from("oslo", even_exchange(0, 5)), from("oslo", impossible)], 100)
+  expect assessment.finding == :wrongly_rejected
+  expect finding_for(impossible) == :unproven_rejection
+}
+
+// The model works in whole seconds that never roll over, and tries each offset in turn.
+type Monitor = oslo | lima | pune | cork
+type Reading = Int where -4 <= it <= 4
+type Wait = Int where -1 <= it <= 3
+data Trip { monitor: Monitor, received: Reading, held: Wait, back: Wait, start: Reading }
+type Trips = List<Trip> where 1 <= it.size <= 12
+
+fn Trip.record(self) -> Record {
+  micros = arrays.map([0, @received, @received + @held, @back], s => (@start + s) * 1_000_000)
+  from(@monitor.name, exchange_at(rollover, micros))
+}
+
+// Nothing may arrive before it was sent.
+fn Trip.fits(self, offset: Int) -> Bool {
+  @held >= 0 and 0 <= @received - offset and @received + @held - offset <= @back
+}
+
+fn offsets_between(low: Int, high: Int) -> List<Int> {
+  List.filled_by(high - low + 1, i => low + i)
+}
+
+// The offsets that one monitor allows: the shortest run that touches each possible trip, or every
+// such run if there's a tie.
+fn model_view(trips: [Trip]) -> List<Int> {
+  kept = trips.filter(trip => offsets_between(-9, 9).any(offset => trip.fits(offset)))
+  var allowed = List<Int>()
+  for width in 0..=18 {
+    if kept.is_empty() or not allowed.is_empty() { break }
+    for low in -9..=9 {
+      run = offsets_between(low, low + width)
+      if kept.all(trip => run.any(offset => trip.fits(offset))) { allowed.extend(run) }
+    }
+  }
+
+  allowed
+}
+
+test "matches a model that tries every offset" (trips: Trips) {
+  limit = each(0..3)
+  monitors = Monitor.all.filter(monitor => trips.any(trip => trip.monitor == monitor))
+  views = monitors.map(monitor => model_view(trips.filter(trip => trip.monitor == monitor)))
+  inside = views.map(view => view.size > 0 and view.all(offset => offset.abs() <= limit))
+  outside = views.map(view => view.size > 0 and view.all(offset => offset.abs() > limit))
+  is_right = 2 * inside.count(vote => vote) > monitors.size
+  is_wrong = 2 * outside.count(vote => vote) > monitors.size
+  popular = offsets_between(-9, 9)
+    .filter(offset => 2 * views.count(view => view.has(offset)) > monitors.size)
+
+  actual = assess(trips.map(trip => trip.record()), limit * 1000)
+  expect (actual.verdict == :right, actual.verdict == :wrong) == (is_right, is_wrong)
+  expect actual.agreed?.low == popular.first().map(offset => i128(offset) * (1 << 32))
+  expect actual.agreed?.high == popular.last().map(offset => i128(offset) * (1 << 32))
+  for i, monitor in monitors {
+    misses = views[i].size > 0
+      and popular.size > 0
+      and views[i].all(offset => offset < popular[0] or offset > popular[popular.size - 1])
+    expect actual.dissenters.any(view => view.monitor == monitor.name)
+      == (misses or (is_right and outside[i]) or (is_wrong and inside[i]))
+  }
+}
