@@ -1,0 +1,85 @@
+// Words the comparison: a row for each server, then notes, then the totals.
+import unicode { Align }
+import ./archive { Archive, Record }
+import ./assessment { Assessment, Finding }
+import ./ranges { Limit, Range, ticks_per_second }
+import ./votes
+
+table Column  | heading: Str    | align: Align {
+  server      | "Server"        | :left
+  old_average | "Old average"   | :right
+  old_verdict | "Old"           | :left
+  agreed      | "Agreed offset" | :right
+  inside      | "In"            | :right
+  outside     | "Out"           | :right
+  monitors    | "Of"            | :right
+  new_verdict | "New"           | :left
+  finding     | "Finding"       | :left
+}
+
+pub fn report(saved: Archive, limit: Limit) -> Text {
+  if saved.by_server.is_empty() { return "There are no exchanges.\n" }
+
+  var rows: List<List<Text>> = [Column.all.map(column => copy column.heading)]
+  var notes = "", findings = List<Finding>()
+  for server in saved.by_server.keys().sorted() {
+    records = saved.by_server.get(server) else panic("a map has each of its keys")
+    judged = assessment.assess(records, limit)
+    rows.push(Column.all.map(column => cell(column, server, judged, limit)))
+    for note in dissent_notes(judged) + exchange_notes(records) { notes.add("{server}: {note}\n") }
+    findings.push(judged.finding)
+  }
+
+  heading = "Offsets are in ms, and up to {limit} either way is allowed.\n"
+  grid = unicode.format_table(rows, Column.all.map(column => column.align))
+  [heading, grid, notes, totals(findings)].filter(section => not section.is_empty()).join("\n")
+}
+
+fn cell(column: Column, server: Str, judged: Assessment, limit: Limit) -> Text {
+  match column {
+    :server => server
+    :old_average => "{judged.previous.average_ms}"
+    :old_verdict => if judged.previous.is_accepted { "accepted" } else { "rejected" }
+    :agreed => range_text(judged.agreed)
+    :inside => "{votes.tally(judged.views, limit, :inside)}"
+    :outside => "{votes.tally(judged.views, limit, :outside)}"
+    :monitors => "{judged.views.size}"
+    :new_verdict => judged.verdict.name
+    :finding => judged.finding.label
+  }
+}
+
+fn dissent_notes(judged: Assessment) -> List<Text> {
+  judged.dissenters
+    .sorted_by(view => view.monitor[..])
+    .map(view => "{view.monitor} dissents, and places it at {range_text(view.range)}")
+}
+
+fn exchange_notes(records: [Record]) -> List<Text> {
+  var notes = List<Text>()
+  for record in records {
+    which = "line {record.line}, from {record.monitor},"
+    if record.exchange.measure() is :impossible(flaw) {
+      notes.push("{which} is set aside: {flaw.message}")
+    } else if record.exchange.straddles_rollover() {
+      notes.push("{which} straddles the rollover")
+    }
+  }
+
+  notes
+}
+
+fn totals(findings: [Finding]) -> Text {
+  counts = Finding.all.map(kind => "{findings.count(each => each == kind)} {kind.label}")
+  "{findings.size.with_noun("server", "servers")}: {counts.join(", ")}.\n"
+}
+
+type Milliseconds = Decimal(3)
+
+// Rounds outward to microseconds, so that what's printed holds all of the exact range.
+fn range_text(known: Range?) -> Text {
+  range = known else return "none"
+  low = (range.low * 1_000_000).floor_div(ticks_per_second)
+  high = -(-range.high * 1_000_000).floor_div(ticks_per_second)
+  "{Milliseconds.units(Int(low))} to {Milliseconds.units(Int(high))}"
+}

@@ -1,0 +1,39 @@
+test range_text {
+  none                                     => "none"
+  Range { low: 0, high: 0 }                => "0.000 to 0.000"
+  Range { low: -1, high: 1 }               => "-0.001 to 0.001"
+  Range { low: 1, high: 1 }                => "0.000 to 0.001"
+  Range { low: -1, high: -1 }              => "-0.001 to 0.000"
+  Range { low: -(1 << 31), high: 1 << 32 } => "-500.000 to 1000.000"
+  Range { low: -(1 << 63), high: 1 << 63 } => "-2147483648000.000 to 2147483648000.000"
+}
+
+fn report_on(lines: [Str]) -> Text {
+  var saved = Archive.new()
+  for i, line in lines { saved.add_line(i + 1, line) }
+  report(saved, 100)
+}
+
+test "a report with nothing to note has only the table and the totals" {
+  expect report_on([
+    "tick oslo 00000001.00000000 00000001.08000000 00000001.08000000 00000001.10000000",
+  ]) == """
+    Offsets are in ms, and up to 100 either way is allowed.
+
+    Server  Old average  Old           Agreed offset  In  Out  Of  New    Finding
+    tick              0  accepted  -31.250 to 31.250   1    0   1  right  confirmed
+
+    1 server: 0 wrongly accepted, 0 wrongly rejected, 0 accepted without proof, 0 rejected without proof, 1 confirmed.
+
+    """
+}
+
+test "an empty archive says so" {
+  expect report_on(["# nothing yet"]) == "There are no exchanges.\n"
+}
+
+test "the most extreme timestamps can be reported" {
+  stamps = ["00000000.00000000", "7fffffff.ffffffff", "80000000.00000000", "ffffffff.ffffffff"]
+  line = "tick oslo {each(stamps)} {each(stamps)} {each(stamps)} {each(stamps)}"
+  expect report_on([line]).contains("1 server: ")
+}
