@@ -6,6 +6,7 @@ import ./legacy { Legacy }
 pub data Record { line: Int, monitor: Text, exchange: Exchange }
 
 pub type Archive { pub readonly by_server: Map<Text, List<Record>> }
+  claim every _, records in @by_server { records.size > 0 }
 
 pub table Problem   | message: LogLine {
   wrong_field_count | "expected a server, a monitor and four timestamps"

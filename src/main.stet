@@ -1,4 +1,6 @@
 // offset-check [--limit-ms N] [FILE]
+must only panic explicitly
+
 import cli
 import io
 import ./archive { Archive }
