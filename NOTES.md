@@ -12,3 +12,14 @@
 4. A server is called wrong only when a majority of monitors place it wholly outside the allowed range. Each monitor has one vote.
 5. While most monitors are right about a server, the agreed range holds its true offset, and no monitor that's right is named as a dissenter.
 6. The old verdict is called wrong only when a majority of monitors show the opposite.
+
+## Other rules
+- Names are compared exactly, so `Oslo` and `oslo` are two monitors. A name with a control character is refused.
+- One malformed line stops the run, with no report, since leaving it out could change a majority.
+- A timestamp of zero is the moment of rollover, and not NTP's "unknown". Otherwise rule 1 wouldn't hold.
+- Offsets are only known modulo 136 years, so a range is placed with its middle within 68 years of zero. The limit can be at most 10^12 ms, which is 31 years.
+- The monitors that call a server wrong needn't agree on whether it's fast or slow.
+- A file is taken as one period. If a monitor saw a server inside the limit at one time and outside at another, it counts as neither.
+- The old average covers all of a server's exchanges, including those that are set aside.
+- Servers are listed by name. Printed ranges are rounded outward to a microsecond, but verdicts use the exact ones.
+- An exchange that's set aside isn't also listed as straddling the rollover.
