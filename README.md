@@ -11,7 +11,7 @@ Keep the folder `main.foreign` beside the program. It holds the C module, which 
 ## Input
 Each line has a server, a monitor, and four NTP timestamps in hex: when the monitor sent its request, the server received it, the server replied, and the monitor received that. Blank lines, and lines that begin with `#`, are skipped.
 
-    birch oslo ffffffff.feb851eb 00000000.020c49ba 00000000.020f9096 00000000.049ee8d1
+    birch oslo ffffffff.feb851eb 00000000.020c49ba 00000000.020f9096 00000000.049eecbf
 
 The exit code is 0 whatever the verdicts, 1 for a malformed line, 2 for a bad option or an unreadable file, and 3 if the report can't be written.
 
