@@ -1,4 +1,3 @@
-import arrays
 import ./exchanges { Exchange }
 import ./samples { even_exchange, exchange_at, ordinary_day, rollover }
 
@@ -38,8 +37,8 @@ data Trip { monitor: Monitor, received: Reading, held: Wait, back: Wait, start: 
 type Trips = List<Trip> where 1 <= it.size <= 12
 
 fn Trip.record(self) -> Record {
-  micros = arrays.map([0, @received, @received + @held, @back], s => (@start + s) * 1_000_000)
-  from(@monitor.name, exchange_at(rollover, micros))
+  micros = [0, @received * 1_000_000, (@received + @held) * 1_000_000, @back * 1_000_000]
+  from(@monitor.name, exchange_at(rollover +% u64.wrap(@start * (1 << 32)), micros))
 }
 
 // Nothing may arrive before it was sent.
