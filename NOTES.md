@@ -1,6 +1,7 @@
 # Notes
 
 ## Open questions
+- **Should `right` need an exchange that's wholly inside the limit?** Today it doesn't: -200 to 50 ms and 60 to 300 ms give `right`, though the clock may have been outside at both (README.md, "A clock that moves"). SPEC.md only limits `wrong`. Ranges that overlap can hide the same step, so a stricter rule would have to cover those too, and would leave some steady, distant servers undecided.
 - **A majority of which monitors?** Every monitor that has an exchange with the server counts, even if all of its exchanges were set aside. So a lone monitor can't condemn a server because the others' data was bad.
 - **What is the allowed range?** SPEC.md gives none. It's 100 ms either way unless the user says otherwise, and its ends are allowed.
 - **What if no majority places a server inside or outside?** It's called undecided, and the old verdict is called unproven, not wrong.

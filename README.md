@@ -35,6 +35,15 @@ The exit code is 0 whatever the verdicts, 1 for a malformed line, 2 for a bad op
 
 The old module is in legacy/, with its mistakes marked.
 
+## A clock that moves
+A file is taken as one period, in which each clock moved as little as its exchanges allow. However it really moved, a monitor whose exchanges each hold the offset of their moment:
+- never counts as Out if the clock was allowed at each exchange, or if any one range is wholly inside
+- never counts as In if the clock was too fast at each exchange, or too slow at each, or if any one range is wholly outside.
+
+**`right` doesn't promise that a moving clock was allowed at every exchange, or even at one.** Ranges of -200 to 50 ms and 60 to 300 ms combine to 50 to 60, which counts as In, though the clock may have stepped from -150 to 250. The same step fits -200 to 60 and 50 to 300, where nothing shows that it moved. If the old module rejected such a server, the finding is "wrongly rejected".
+
+Nor does `wrong` promise that the clock was outside all the time. The agreed range may miss offsets that it had, and a sound monitor that asked at another time may be named as a dissenter. Use short periods for clocks that step.
+
 ## What's proved
 - Shifting all four timestamps equally never changes an exchange's range, or whether it's set aside, even across rollover.
 - An exchange that really happened is kept, and its range holds the true offset and is just as wide as the delay. That's for a clock that's under 34 years off, and a round trip of under 68. An exchange that's kept could have happened with any offset in its range.

@@ -29,6 +29,30 @@ test "an impossible exchange sways only the old verdict" {
   expect finding_for(impossible) == :unproven_rejection
 }
 
+// The verdict of a lone monitor whose exchanges have these ranges, in milliseconds.
+fn lone_verdict(ends: [(Int, Int)]) -> Verdict {
+  records = ends.map(((low, high)) => {
+    from("oslo", exchange_at(ordinary_day, [0, high * 1000, high * 1000, (high - low) * 1000]))
+  })
+
+  assess(records, 100).verdict
+}
+
+test "a clock that moved is judged by the least stretch that it must have crossed" {
+  expect lone_verdict([(-90, -80), (80, 90)]) == :right
+  expect lone_verdict([(0, 10), (60, 300)]) == :right
+  expect lone_verdict([(0, 10), (200, 210)]) == :undecided
+  expect lone_verdict([(-210, -200), (200, 210)]) == :undecided
+  expect lone_verdict([(50, 150), (200, 210)]) == :wrong
+  expect lone_verdict([(-210, -200), (-150, -50)]) == :wrong
+}
+
+// README.md warns of this, and NOTES.md has it as an open question.
+test "a clock that may have gone from too slow to too fast can be called right" {
+  expect lone_verdict([(-200, 50), (60, 300)]) == :right
+  expect lone_verdict([(-200, 60), (50, 300)]) == :right
+}
+
 // The model works in whole seconds that never roll over, and tries each offset in turn.
 type Monitor = oslo | lima | pune | cork
 type Reading = Int where -4 <= it <= 4

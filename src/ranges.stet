@@ -23,6 +23,10 @@ pub spec fn is_allowed(offset: Int, limit: Limit) -> Bool {
   -limit * (1 << 32) <= offset * 1000 <= limit * (1 << 32)
 }
 
+pub spec fn is_too_fast(offset: Int, limit: Limit) -> Bool { offset * 1000 > limit * (1 << 32) }
+
+pub spec fn is_too_slow(offset: Int, limit: Limit) -> Bool { offset * 1000 < -limit * (1 << 32) }
+
 // Says whether a range is wholly inside the allowed one, wholly outside it, or neither.
 pub fn Range.placement(self, limit: Limit) -> Placement {
   claim (result == :inside) == (is_allowed(@low, limit) and is_allowed(@high, limit))
@@ -35,10 +39,45 @@ pub fn Range.placement(self, limit: Limit) -> Placement {
   if -edge <= @low and @high <= edge { :inside } else { :unsure }
 }
 
+// Whether one end of `whole` is the highest low of the ranges, and the other is their lowest high.
+// With no ranges, it has to be none.
+pub spec fn is_combination(whole: Range?, ranges: [Range]) -> Bool {
+  ends = whole else return ranges.size == 0
+  (is_highest_low(ends.low, ranges) and is_lowest_high(ends.high, ranges))
+    or (is_lowest_high(ends.low, ranges) and is_highest_low(ends.high, ranges))
+}
+
+spec fn is_highest_low(end: Offset, ranges: [Range]) -> Bool {
+  ranges.any(range => range.low == end) and ranges.all(range => range.low <= end)
+}
+
+spec fn is_lowest_high(end: Offset, ranges: [Range]) -> Bool {
+  ranges.any(range => range.high == end) and ranges.all(range => range.high >= end)
+}
+
+// One of a monitor's ranges lies wholly beyond the limit, and all of them reach beyond it on that
+// side.
+pub spec fn show_outside(ranges: [Range], limit: Limit) -> Bool {
+  fast = ranges.any(range => is_too_fast(range.low, limit))
+    and ranges.all(range => is_too_fast(range.high, limit))
+  slow = ranges.any(range => is_too_slow(range.high, limit))
+    and ranges.all(range => is_too_slow(range.low, limit))
+  fast or slow
+}
+
+// None of a monitor's ranges lies wholly beyond the limit, one rules out a clock that's too fast,
+// and one rules out a clock that's too slow. Those needn't be the same one.
+pub spec fn show_inside(ranges: [Range], limit: Limit) -> Bool {
+  ranges.all(range => not is_too_fast(range.low, limit) and not is_too_slow(range.high, limit))
+    and ranges.any(range => not is_too_fast(range.high, limit))
+    and ranges.any(range => not is_too_slow(range.low, limit))
+}
+
 // Combines one monitor's ranges for a server, and returns none if there are none. If they overlap,
 // the result is the part that they share. Otherwise a clock moved between exchanges, and the result
 // is the least stretch that it must have crossed.
 pub fn combined(ranges: [Range]) -> Range? {
+  claim is_combination(result, ranges)
   claim (result is none) == ranges.is_empty()
   claim if result is some(whole) {
     every range in ranges { whole.overlaps(range) }
@@ -57,9 +96,35 @@ pub fn combined(ranges: [Range]) -> Range? {
   Range { low: min(highest_low, lowest_high), high: max(highest_low, lowest_high) }
 }
 
+// Says exactly when a monitor votes each way, whether or not its ranges share an offset.
+pub proof fn vote_follows_ranges(whole: Range?, ranges: [Range], limit: Limit) {
+  require is_combination(whole, ranges)
+
+  claim (whole is some(range) and range.placement(limit) == :outside) == show_outside(ranges, limit)
+  claim (whole is some(range) and range.placement(limit) == :inside) == show_inside(ranges, limit)
+}
+
 // A clock that was allowed at each exchange is never placed outside, however it drifted.
 pub proof fn drift_is_not_blamed(ranges: [Range], limit: Limit) {
   require every range in ranges { range.placement(limit) != :outside }
 
   claim if combined(ranges) is some(whole) { whole.placement(limit) != :outside }
+}
+
+// A monitor never votes against what one of its own exchanges showed for certain.
+pub proof fn no_exchange_is_overruled(ranges: [Range], seen: Range, limit: Limit) {
+  require ranges.has(seen), seen.placement(limit) != :unsure
+
+  claim combined(ranges) is some(whole)
+    and (whole.placement(limit) == seen.placement(limit) or whole.placement(limit) == :unsure)
+}
+
+// A clock that was too fast at each exchange, or too slow at each, is never placed inside, however
+// it drifted. One that went from one side to the other may be.
+pub proof fn drift_is_not_excused(ranges: [Range], truths: [Offset], limit: Limit) {
+  require truths.size == ranges.size, every i, range in ranges { range.holds(truths[i]) }
+  require truths.all(truth => is_too_fast(truth, limit))
+    or truths.all(truth => is_too_slow(truth, limit))
+
+  claim if combined(ranges) is some(whole) { whole.placement(limit) != :inside }
 }
