@@ -1,7 +1,9 @@
 // Judges one server from its exchanges, and compares that with the old verdict.
+part proofs/assessment
+
 import ./archive { Record }
 import ./legacy { Legacy, OldVerdict }
-import ./ranges { Limit, Range }
+import ./ranges { Limit, Placement, Range }
 import ./votes { Verdict, View }
 
 pub table Finding     | label: Str {
@@ -38,30 +40,93 @@ fn kept_ranges(records: [Record]) -> List<Range> {
   })
 }
 
+// Each monitor that made an exchange, even if all of its exchanges are set aside.
+spec fn monitors(records: [Record]) -> [Text] {
+  claim result.all_distinct(monitor => monitor)
+  claim every record in records { result.has(record.monitor) }
+  claim every monitor in result { records.any(record => record.monitor == monitor) }
+
+  last = records.last() else return []
+  earlier = monitors(records[..records.size - 1])
+  if earlier.has(last.monitor) { earlier } else { earlier + [last.monitor] }
+}
+
+// The ranges of one monitor's possible exchanges.
+spec fn evidence(records: [Record], monitor: Text) -> [Range] {
+  records
+    .filter(record => record.monitor == monitor)
+    .filter_map(record => if record.exchange.measure() is :possible(range) { range } else { none })
+}
+
+spec fn vote(records: [Record], monitor: Text, limit: Limit) -> Placement {
+  own = evidence(records, monitor)
+  if ranges.show_outside(own, limit) { return :outside }
+  if ranges.show_inside(own, limit) { :inside } else { :unsure }
+}
+
+spec fn most_show(records: [Record], limit: Limit, side: Placement) -> Bool {
+  2 * monitors(records).count(monitor => vote(records, monitor, limit) == side)
+    > monitors(records).size
+}
+
+// Each monitor has one view, however many exchanges it made, and nobody else has one. Its range
+// comes from all of its own possible exchanges, and from no others.
+spec fn are_views_of(views: [View], records: [Record]) -> Bool {
+  is_permutation(views.map(view => view.monitor), monitors(records))
+    and views.all(view => ranges.is_combination(view.range, evidence(records, view.monitor)))
+}
+
 fn monitor_views(records: [Record]) -> List<View> {
+  claim are_views_of(result, records)
+
   // Each monitor has one vote, however many exchanges it made.
   claim every record in records { result.any(view => view.monitor == record.monitor) }
   claim every i in 0..result.size {
     every j in 0..i { result[i].monitor != result[j].monitor }
   }
 
-  records
+  views = records
     .group_by(record => record.monitor)
     .map((monitor, own) => View { monitor, range: ranges.combined(kept_ranges(own)) })
+  prove every view in views {
+    ranges.is_combination(view.range, evidence(records, view.monitor))
+  }
+
+  prove every view in views { records.any(record => record.monitor == view.monitor) }
+  proof same_names(views.map(view => view.monitor), monitors(records))
+  views
 }
 
 pub fn assess(records: [Record], limit: Limit) -> Assessment {
   require records.size > 0
 
+  claim are_views_of(result.views, records)
+  claim (result.verdict == :wrong) == most_show(records, limit, :outside)
+  claim (result.verdict == :right) == most_show(records, limit, :inside)
   claim (result.verdict == :wrong) == votes.most_place(result.views, limit, :outside)
+  claim (result.verdict == :right) == votes.most_place(result.views, limit, :inside)
+
+  // The old verdict is what the old module said of all of the exchanges, with the same limit.
+  claim any Legacy.judge(given, given_limit) returned answer {
+    given == records.map(record => record.exchange)
+      and given_limit == limit
+      and answer == result.previous
+  }
+
   claim (result.finding == :wrongly_accepted)
     == (result.previous.is_accepted and votes.most_place(result.views, limit, :outside))
   claim (result.finding == :wrongly_rejected)
     == (not result.previous.is_accepted and votes.most_place(result.views, limit, :inside))
+  claim (result.finding == :unproven_acceptance)
+    == (result.previous.is_accepted and result.verdict == :undecided)
+  claim (result.finding == :unproven_rejection)
+    == (not result.previous.is_accepted and result.verdict == :undecided)
 
   // The old module gets the impossible exchanges too, since it never set any aside.
   previous = Legacy.judge(records.map(record => record.exchange), limit)
   views = monitor_views(records)
+  proof votes_follow_exchanges(views, records, limit, :outside)
+  proof votes_follow_exchanges(views, records, limit, :inside)
   verdict = votes.verdict(views, limit)
   Assessment {
     previous,

@@ -1,0 +1,41 @@
+// Lemmas for the claims in assessment.stet.
+part of assessment
+
+proof fn same_names(a: [Text], b: [Text]) {
+  require a.all_distinct(name => name), b.all_distinct(name => name)
+  require a.all(name => b.has(name)), b.all(name => a.has(name))
+
+  claim is_permutation(a, b)
+
+  prove every name in a + b { a.count_of(name) == b.count_of(name) } by {
+    listed_once(a, name)
+    listed_once(b, name)
+  }
+}
+
+proof fn listed_once(names: [Text], name: Text) {
+  require names.all_distinct(each => each)
+
+  claim names.count_of(name) == Int(names.has(name))
+
+  if names.size > 0 { listed_once(names[..names.size - 1], name) }
+}
+
+// Counting the views' votes is the same as counting what each monitor's exchanges show.
+proof fn votes_follow_exchanges(views: [View], records: [Record], limit: Limit, side: Placement) {
+  require are_views_of(views, records), side != :unsure
+
+  claim votes.most_place(views, limit, side) == most_show(records, limit, side)
+
+  names = views.map(view => view.monitor)
+  prove every view in views {
+    (view.range is some(range) and range.placement(limit) == side)
+      == (vote(records, view.monitor, limit) == side)
+  } by {
+    ranges.vote_follows_ranges(view.range, evidence(records, view.monitor), limit)
+  }
+
+  permutation_filter(names, monitors(records), monitor => vote(records, monitor, limit) == side)
+  prove views.count(view => view.range is some(range) and range.placement(limit) == side)
+    == names.count(monitor => vote(records, monitor, limit) == side)
+}
