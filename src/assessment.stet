@@ -106,6 +106,10 @@ pub fn assess(records: [Record], limit: Limit) -> Assessment {
   claim (result.verdict == :wrong) == votes.most_place(result.views, limit, :outside)
   claim (result.verdict == :right) == votes.most_place(result.views, limit, :inside)
 
+  claim votes.is_agreed_range(result.agreed, result.views)
+  claim result.dissenters
+    == result.views.filter(view => votes.is_dissenter(view, result.views, result.agreed, limit))
+
   // The old verdict is what the old module said of all of the exchanges, with the same limit.
   claim any Legacy.judge(given, given_limit) returned answer {
     given == records.map(record => record.exchange)

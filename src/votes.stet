@@ -6,7 +6,12 @@ pub data View { monitor: Text, range: Range? }
 
 pub type Verdict = right | wrong | undecided
 
-pub fn View.holds(self, offset: Offset) -> Bool { @range is some(range) and range.holds(offset) }
+pub fn View.holds(self, offset: Offset) -> Bool {
+  // The code and its claims both call this, so they would share a slip in it.
+  claim result == (@range is some(range) and range.low <= offset <= range.high)
+
+  @range is some(range) and range.holds(offset)
+}
 
 pub fn View.placement(self, limit: Limit) -> Placement {
   range = @range else return :unsure
@@ -42,6 +47,15 @@ pub proof fn minority_cannot_mislead(views: [View], limit: Limit, truth: Offset)
 
   claim if is_allowed(truth, limit) { verdict(views, limit) != :wrong }
   claim if not is_allowed(truth, limit) { verdict(views, limit) != :right }
+}
+
+// Whether `agreed` runs from the lowest offset that a majority allow to the highest, or is none
+// because there's no such offset.
+pub spec fn is_agreed_range(agreed: Range?, views: [View]) -> Bool {
+  span = agreed else return every offset: Offset { not most_hold(views, offset) }
+  most_hold(views, span.low) and most_hold(views, span.high) and every offset: Offset {
+    if most_hold(views, offset) { span.low <= offset <= span.high }
+  }
 }
 
 // Returns the least range that has every offset on which a majority agree. The part where the most
@@ -112,7 +126,19 @@ fn View.dissents(self, agreed: Range?, outcome: Verdict, limit: Limit) -> Bool {
   }
 }
 
+pub spec fn is_dissenter(view: View, views: [View], agreed: Range?, limit: Limit) -> Bool {
+  own = view.range else return false
+  (agreed is some(span) and (own.high < span.low or own.low > span.high))
+    or (own.placement(limit) == :outside and most_place(views, limit, :inside))
+    or (own.placement(limit) == :inside and most_place(views, limit, :outside))
+}
+
 pub fn dissenters(views: [View], limit: Limit) -> List<View> {
+  // Each dissenter is named once, and nobody else is.
+  claim if agreed_range(views) returns span {
+    result == views.filter(view => is_dissenter(view, views, span, limit))
+  }
+
   // While most monitors are right, none of those is named.
   claim every truth: Offset {
     if most_hold(views, truth) {
