@@ -3,7 +3,7 @@ part proofs/assessment
 
 import ./archive { Record }
 import ./legacy { Legacy, OldVerdict }
-import ./ranges { Limit, Placement, Range }
+import ./ranges { Limit, Offset, Placement, Range }
 import ./votes { Verdict, View }
 
 pub table Finding     | label: Str {
@@ -97,6 +97,30 @@ fn monitor_views(records: [Record]) -> List<View> {
   views
 }
 
+// The monitor has a possible exchange, and each of those holds the true offset.
+spec fn is_sound(records: [Record], monitor: Text, truth: Offset) -> Bool {
+  own = evidence(records, monitor)
+  own.size > 0 and own.all(range => range.low <= truth <= range.high)
+}
+
+spec fn most_are_sound(records: [Record], truth: Offset) -> Bool {
+  2 * monitors(records).count(monitor => is_sound(records, monitor, truth)) > monitors(records).size
+}
+
+// More than half of the monitors made a possible exchange whose own range is wholly outside.
+spec fn most_saw_it_outside(records: [Record], limit: Limit) -> Bool {
+  2 * monitors(records).count(monitor => saw_it_outside(records, monitor, limit))
+    > monitors(records).size
+}
+
+spec fn saw_it_outside(records: [Record], monitor: Text, limit: Limit) -> Bool {
+  any record in records {
+    record.monitor == monitor
+      and record.exchange.measure() is :possible(range)
+      and (ranges.is_too_fast(range.low, limit) or ranges.is_too_slow(range.high, limit))
+  }
+}
+
 pub fn assess(records: [Record], limit: Limit) -> Assessment {
   require records.size > 0
 
@@ -126,6 +150,24 @@ pub fn assess(records: [Record], limit: Limit) -> Assessment {
   claim (result.finding == :unproven_rejection)
     == (not result.previous.is_accepted and result.verdict == :undecided)
 
+  // No server is condemned by impossible exchanges, or by the way that ranges are combined.
+  claim if result.verdict == :wrong { most_saw_it_outside(records, limit) } by {
+    outside_votes_have_witnesses(records, limit)
+  }
+
+  // While most monitors are sound, no exchanges that the others send can do harm.
+  claim every truth: Offset {
+    if most_are_sound(records, truth) {
+      result.verdict
+          != (if ranges.is_allowed(truth, limit) { Verdict.wrong } else { Verdict.right })
+        and (result.agreed is some(span) and span.low <= truth <= span.high)
+        and result.dissenters.all(named => not is_sound(records, named.monitor, truth))
+    }
+  } by {
+    sound_views_hold(result.views, records, truth)
+    votes.minority_cannot_mislead(result.views, limit, truth)
+  }
+
   // The old module gets the impossible exchanges too, since it never set any aside.
   previous = Legacy.judge(records.map(record => record.exchange), limit)
   views = monitor_views(records)
@@ -140,4 +182,16 @@ pub fn assess(records: [Record], limit: Limit) -> Assessment {
     dissenters: votes.dissenters(views, limit),
     finding: finding(previous.is_accepted, verdict),
   }
+}
+
+// An impossible exchange is no evidence for anyone, wherever it stands in the file.
+pub proof fn impossible_exchange_is_ignored(
+  earlier: [Record],
+  bad: Record,
+  later: [Record],
+  monitor: Text,
+) {
+  require bad.exchange.measure() is :impossible(_)
+
+  claim evidence(earlier + [bad] + later, monitor) == evidence(earlier + later, monitor)
 }

@@ -39,3 +39,30 @@ proof fn votes_follow_exchanges(views: [View], records: [Record], limit: Limit, 
   prove views.count(view => view.range is some(range) and range.placement(limit) == side)
     == names.count(monitor => vote(records, monitor, limit) == side)
 }
+
+proof fn sound_views_hold(views: [View], records: [Record], truth: Offset) {
+  require are_views_of(views, records)
+
+  claim every view in views {
+    if is_sound(records, view.monitor, truth) { view.holds(truth) }
+  }
+
+  claim if most_are_sound(records, truth) { votes.most_hold(views, truth) }
+
+  names = views.map(view => view.monitor)
+  prove every view in views {
+    if is_sound(records, view.monitor, truth) { view.holds(truth) }
+  }
+
+  permutation_filter(names, monitors(records), monitor => is_sound(records, monitor, truth))
+  prove views.count(view => view.holds(truth))
+    >= names.count(monitor => is_sound(records, monitor, truth))
+}
+
+proof fn outside_votes_have_witnesses(records: [Record], limit: Limit) {
+  claim if most_show(records, limit, :outside) { most_saw_it_outside(records, limit) }
+
+  prove every monitor in monitors(records) {
+    if vote(records, monitor, limit) == :outside { saw_it_outside(records, monitor, limit) }
+  }
+}
