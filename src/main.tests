@@ -1,5 +1,6 @@
 // These tests run the real main, and the real C module, on a simulated machine.
 import server/scenarios { CommandResult, run_command }
+import ./model { Trips }
 
 const sample: [u8] = embed "../sample/pool.txt"
 const sample_report: [u8] = embed "../sample/report.txt"
@@ -37,5 +38,14 @@ test "a bad line or a missing file stops the run, with no report" with scenarios
 
     expect run_command("x")
       == CommandResult { exit_code: 2, stderr: "offset-check: \"x\": no such file or folder\n" }
+  })
+}
+
+test "the command prints the model's report for a mixed file" (trips: Trips, limit: u8)
+    with scenarios {
+  with_tool(() => {
+    ran = run_command("--limit-ms {limit}", input: model.file_lines(trips).join("\n"))
+    expect ran.exit_code == 0 and ran.stderr == ""
+    expect model.unpadded_lines(ran.stdout) == model.report_lines(trips, limit)
   })
 }

@@ -1,3 +1,5 @@
+import ./model { Trip, Trips }
+
 test range_text {
   none                                     => "none"
   Range { low: 0, high: 0 }                => "0.000 to 0.000"
@@ -36,4 +38,19 @@ test "the most extreme timestamps can be reported" {
   stamps = ["00000000.00000000", "7fffffff.ffffffff", "80000000.00000000", "ffffffff.ffffffff"]
   line = "tick oslo {each(stamps)} {each(stamps)} {each(stamps)} {each(stamps)}"
   expect report_on([line]).contains("1 server: ")
+}
+
+fn expect_model_report(trips: [Trip]) {
+  limit = each(0, 31, 100, 125)
+  var saved = Archive.new()
+  for i, line in model.file_lines(trips) { saved.add_line(i + 1, line) }
+  expect model.unpadded_lines(report(saved, limit)) == model.report_lines(trips, limit)
+}
+
+test "the rows, notes and totals of a mixed file match the model's" (trips: Trips) {
+  expect_model_report(trips)
+}
+
+test "a mixed file in which every monitor asks every server matches the model" (seed: u64) {
+  expect_model_report(model.full_round(seed))
 }

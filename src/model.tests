@@ -1,0 +1,228 @@
+// A slow, plain model of the whole command, from what happened on the network to the report. Its
+// times never roll over, and it calls none of the program's code, so that they can't share a slip.
+import random
+
+// Both are in the order of their names.
+pub type Server = alder | birch | cedar
+pub type Monitor = cork | lima | oslo | pune | riga
+
+// A time is a few steps of 31.25 ms, give or take a tick. So ranges often end on, or one tick from,
+// each other's ends, the rollover and a limit of 125 ms.
+pub type Steps = Int where 0 <= it <= 6
+pub type Nudge = Int where -1 <= it <= 1
+pub data Time { steps: Steps, nudge: Nudge }
+
+// A time of minus one tick can make a trip impossible.
+pub data Trip {
+  server: Server,
+  monitor: Monitor,
+  follows_comment: Bool,
+  before_rollover: Time?,  // With none, it starts a day earlier.
+  is_slow: Bool,
+  error: Time,
+  outward: Time,
+  held: Time,
+  homeward: Time,
+}
+
+pub type Trips = List<Trip> where 1 <= it.size <= 30
+
+// A file in which each monitor asks each server once, in a random order. Generated Trips are too
+// thin for a server to have several dissenters.
+pub fn full_round(seed: u64) -> List<Trip> {
+  var rng = random.new(seed), trips = List<Trip>()
+  for server in Server.all {
+    usual = draw_time(edit rng, 6)
+    for monitor in Monitor.all {
+      trips.push(Trip {
+        server,
+        monitor,
+        follows_comment: false,
+        before_rollover: none,
+        is_slow: rng.below(4) == 0,
+        error: if rng.below(4) == 0 { draw_time(edit rng, 6) } else { usual },
+        outward: draw_time(edit rng, 2),
+        held: Time { steps: 0, nudge: 1 },
+        homeward: draw_time(edit rng, 2),
+      })
+    }
+  }
+
+  rng.shuffle(edit trips)
+  trips
+}
+
+fn draw_time(edit rng: random.Rng, most: Steps) -> Time {
+  Time { steps: rng.below(most + 1), nudge: rng.below(3) - 1 }
+}
+
+const second = 1 << 32
+
+fn Time.ticks(self) -> Int { @steps * (second / 32) + @nudge }
+
+fn Trip.offset(self) -> Int {
+  if @is_slow { -@error.ticks() } else { @error.ticks() }
+}
+
+// What the clocks read, in ticks since the rollover.
+fn Trip.readings(self) -> [Int; 4] {
+  start = -(@before_rollover.map(time => time.ticks()) else (86_400 * second))
+  arrived = start + @outward.ticks()
+  left = arrived + @held.ticks()
+  [start, arrived + @offset(), left + @offset(), left + @homeward.ticks()]
+}
+
+fn counter_seconds(reading: Int) -> Int { reading.floor_div(second).floor_mod(1 << 32) }
+
+pub fn file_lines(trips: [Trip]) -> List<Text> {
+  var lines = List<Text>()
+  for trip in trips {
+    if trip.follows_comment { lines.append(["", "# a comment"]) }
+    stamps = trip.readings().map(at => "{counter_seconds(at).hex(8)}.{at.floor_mod(second).hex(8)}")
+    lines.push("{trip.server.name} {trip.monitor.name} {stamps.join(" ")}")
+  }
+
+  lines
+}
+
+fn old_average(trips: [Trip]) -> Int {
+  total = trips.sum(trip => {
+    ms = trip.readings()
+      .map(at => counter_seconds(at) * 1000 + at.floor_mod(second) * 1000 / second)
+    (ms[1] - ms[0] + ms[2] - ms[3]) / 2
+  })
+
+  total / trips.size
+}
+
+fn Trip.flaw(self) -> Str? {
+  at = @readings()
+  if at[3] < at[0] { return "the reply arrived before the request was sent" }
+  if at[2] < at[1] { return "the server replied before it had the request" }
+  if at[2] - at[1] <= at[3] - at[0] { return none }
+  "the server held the request for longer than the round trip"
+}
+
+data Span { low: Int, high: Int }
+
+fn monitor_span(trips: [Trip]) -> Span? {
+  kept = trips.filter(trip => trip.flaw() is none)
+  at_least = try kept.map(trip => trip.offset() - trip.homeward.ticks()).max()
+  at_most = try kept.map(trip => trip.offset() + trip.outward.ticks()).min()
+  Span { low: min(at_least, at_most), high: max(at_least, at_most) }
+}
+
+// Tries each offset that two Times can add up to.
+fn agreed_span(spans: [Span?]) -> Span? {
+  var popular = List<Int>()
+  for steps in -12..=12 {
+    for nudge in -2..=2 {
+      offset = steps * (second / 32) + nudge
+      backers = spans.count(span => span is some(own) and own.low <= offset <= own.high)
+      if 2 * backers > spans.size { popular.push(offset) }
+    }
+  }
+
+  Span { low: try popular.first(), high: try popular.last() }
+}
+
+fn is_inside(span: Span?, limit: Int) -> Bool {
+  span is some(own) and max(own.low.abs(), own.high.abs()) * 1000 <= limit * second
+}
+
+fn is_outside(span: Span?, limit: Int) -> Bool {
+  span is some(own) and max(own.low, -own.high) * 1000 > limit * second
+}
+
+fn ms_text(micros: Int) -> Text {
+  "{if micros < 0 { "-" } else { "" }}{micros.abs() / 1000}.{(micros.abs() % 1000).zero_pad(3)}"
+}
+
+fn span_text(known: Span?) -> Text {
+  span = known else return "none"
+  low = (span.low * 1_000_000).floor_div(second)
+  high = (span.high * 1_000_000).ceil_div(second)
+  "{ms_text(low)} to {ms_text(high)}"
+}
+
+fn finding(was_accepted: Bool, verdict: Str) -> Text {
+  was = if was_accepted { "accepted" } else { "rejected" }
+  if verdict == "undecided" { return "{was} without proof" }
+  if was_accepted == (verdict == "right") { "confirmed" } else { "wrongly {was}" }
+}
+
+// One server's row, and its notes on dissenters.
+fn judged(server: Server, trips: [Trip], limit: Int) -> (Text, List<Text>) {
+  monitors = Monitor.all.filter(monitor => trips.any(trip => trip.monitor == monitor))
+  spans = monitors.map(monitor => monitor_span(trips.filter(trip => trip.monitor == monitor)))
+  inside = spans.count(span => is_inside(span, limit))
+  outside = spans.count(span => is_outside(span, limit))
+  is_right = 2 * inside > monitors.size
+  is_wrong = 2 * outside > monitors.size
+  agreed = agreed_span(spans)
+
+  var notes = List<Text>()
+  for i, span in spans {
+    own = span else continue
+    misses = agreed is some(common) and max(own.low, common.low) > min(own.high, common.high)
+    if misses or (is_right and is_outside(own, limit)) or (is_wrong and is_inside(own, limit)) {
+      notes.push("{server.name}: {monitors[i].name} dissents, and places it at {span_text(own)}")
+    }
+  }
+
+  average = old_average(trips)
+  was_accepted = average.abs() <= limit
+  verdict = if is_right { "right" } else if is_wrong { "wrong" } else { "undecided" }
+  old_cells = "{average} {if was_accepted { "accepted" } else { "rejected" }}"
+  new_cells = "{span_text(agreed)} {inside} {outside} {monitors.size} {verdict}"
+  ("{server.name} {old_cells} {new_cells} {finding(was_accepted, verdict)}", notes)
+}
+
+fn line_notes(server: Server, trips: [Trip]) -> List<Text> {
+  var notes = List<Text>(), line = 0
+  for trip in trips {
+    line += if trip.follows_comment { 3 } else { 1 }
+    if trip.server != server { continue }
+    which = "{server.name}: line {line}, from {trip.monitor.name},"
+    if trip.flaw() is some(flaw) {
+      notes.push("{which} is set aside: {flaw}")
+    } else if 0 < trip.readings().count(at => at < 0) < 4 {
+      notes.push("{which} straddles the rollover")
+    }
+  }
+
+  notes
+}
+
+// The report's lines, with no padding in the table.
+pub fn report_lines(trips: [Trip], limit: Int) -> List<Text> {
+  var rows = List<Text>(), notes = List<Text>()
+  for server in Server.all {
+    own = trips.filter(trip => trip.server == server)
+    if own.is_empty() { continue }
+    (row, dissent) = judged(server, own, limit)
+    rows.push(row)
+    notes.append(dissent + line_notes(server, trips))
+  }
+
+  labels = [
+    "wrongly accepted",
+    "wrongly rejected",
+    "accepted without proof",
+    "rejected without proof",
+    "confirmed",
+  ]
+  counts = labels.map(label => "{rows.count(row => row.ends_with(label))} {label}")
+  var lines: List<Text> = [
+    "Offsets are in ms, and up to {limit} either way is allowed.",
+    "",
+    "Server Old average Old Agreed offset In Out Of New Finding",
+  ]
+  lines.append(rows + [""])
+  if not notes.is_empty() { lines.append(notes + [""]) }
+  lines + ["{rows.size} server{if rows.size == 1 { "" } else { "s" }}: {counts.join(", ")}."]
+}
+
+pub fn unpadded_lines(report: Str) -> List<Text> {
+  report.lines().map(line => line.words().list().join(" "))
+}
