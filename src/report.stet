@@ -77,9 +77,17 @@ fn totals(findings: [Finding]) -> Text {
 type Milliseconds = Decimal(3)
 
 // Rounds outward to microseconds, so that what's printed holds all of the exact range.
-fn range_text(known: Range?) -> Text {
-  range = known else return "none"
+fn ends_in_micros(range: Range) -> (Int, Int) {
+  claim result.0 * (1 << 32) <= range.low * 1_000_000 < (result.0 + 1) * (1 << 32)
+  claim (result.1 - 1) * (1 << 32) < range.high * 1_000_000 <= result.1 * (1 << 32)
+
   low = (range.low * 1_000_000).floor_div(ticks_per_second)
   high = -(-range.high * 1_000_000).floor_div(ticks_per_second)
-  "{Milliseconds.units(Int(low))} to {Milliseconds.units(Int(high))}"
+  (Int(low), Int(high))
+}
+
+fn range_text(known: Range?) -> Text {
+  range = known else return "none"
+  (low, high) = ends_in_micros(range)
+  "{Milliseconds.units(low)} to {Milliseconds.units(high)}"
 }
