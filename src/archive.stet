@@ -16,7 +16,34 @@ pub table Problem   | message: LogLine {
 
 pub fn Archive.new() -> Archive { Archive { by_server: Map() } }
 
+spec fn Archive.records_of(self, server: Text) -> [Record] { @by_server.get(server) else [] }
+
+spec fn is_skipped(text: [u8]) -> Bool { text.trim().size == 0 or text.trim()[0] == '#' }
+
 pub fn Archive.add_line(edit self, line: Int, text: [u8]) {
+  claim if fails or is_skipped(text) { identical(self, old self) }
+  claim if is_skipped(text) { succeeds }
+
+  // Any other line is refused, or added under its own server and monitor. Nothing else changes.
+  claim if succeeds and not is_skipped(text) {
+    words = text.trim().word_list()
+    words.size == 6 and every name: Text {
+      had = (old self).records_of(name)
+      if name.bytes == words[0] {
+        @records_of(name).last() is some(added)
+          and @records_of(name) == had + [added]
+          and added.line == line
+          and added.monitor.bytes == words[1]
+      } else {
+        @records_of(name) == had
+      }
+    }
+  }
+
+  claim if succeeds and not is_skipped(text) {
+    any name, _ in @by_server { name.bytes == text.trim().word_list()[0] }
+  }
+
   content = text.trim()
   if content.is_empty() or content.starts_with("#") { return }
   fields = content.words().list()

@@ -39,6 +39,16 @@ test "a timestamp of any other shape is refused" {
   expect archive.add_line(1, "tick oslo {stamps} {last}") fails :bad_timestamp
 }
 
+test "each place in a timestamp takes only a hex digit, or only the dot" {
+  at = each(0..17)
+  for byte in 0..=255 {
+    var field = copy "01234567.89abcdef".bytes
+    field[at] = u8(byte)
+    allowed = if at == 8 { "." } else { "0123456789abcdefABCDEF" }
+    expect (packed_timestamp(field) is not none) == allowed.bytes.has(u8(byte))
+  }
+}
+
 test "a name that could garble the report is refused" {
   bad = [u8(each(0x1b, 0xff))]
   rest = " {stamps} 00000007.00000008"

@@ -94,6 +94,24 @@ pub proof fn real_exchange_is_measured(
     and range.high == offset + outward
 }
 
+// A real exchange straddles the rollover exactly when one of its clocks was read in another era
+// than the first timestamp's.
+pub proof fn real_straddle_is_noticed(
+  exchange: Exchange,
+  offset: Int,
+  outward: Int,
+  held: Int,
+  homeward: Int,
+) {
+  require records(exchange, offset, outward, held, homeward)
+  require -(1 << 62) < offset < (1 << 62), outward + held + homeward < (1 << 62)
+
+  claim exchange.straddles_rollover()
+    == any since in [outward + offset, outward + held + offset, outward + held + homeward] {
+      not (0 <= exchange.monitor_sent + since < (1 << 64))
+    }
+}
+
 // An exchange that's kept could really have happened, with any offset in its range.
 pub proof fn kept_exchange_is_possible(exchange: Exchange, range: Range, offset: ranges.Offset) {
   require exchange.measure() == :possible(range), range.holds(offset)

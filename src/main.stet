@@ -18,6 +18,11 @@ data Options {
 Options is cli.Cli { file as "FILE", limit as "--limit-ms N" }
 
 fn main() -> u8 {
+  // There's no report on part of a file, since a line that's left out could change a majority.
+  claim before io.write_stdout(_) {
+    io.Reader.each_line returned _ and Archive.add_line never failed
+  }
+
   options = cli.read<Options>("offset-check") catch e { return cli.report(e) }
   var saved = Archive.new(), line = 0
   io.reader_or_stdin(options.file?.path()).each_line(text => {
