@@ -171,8 +171,8 @@ pub fn assess(records: [Record], limit: Limit) -> Assessment {
   // The old module gets the impossible exchanges too, since it never set any aside.
   previous = Legacy.judge(records.map(record => record.exchange), limit)
   views = monitor_views(records)
-  proof votes_follow_exchanges(views, records, limit, :outside)
-  proof votes_follow_exchanges(views, records, limit, :inside)
+  proof votes_follow_exchanges(views, records, limit, :outside)  // This decides `wrong`.
+  proof votes_follow_exchanges(views, records, limit, :inside)   // This decides `right`.
   verdict = votes.verdict(views, limit)
   Assessment {
     previous,

@@ -148,5 +148,15 @@ pub fn dissenters(views: [View], limit: Limit) -> List<View> {
 
   agreed = agreed_range(views)
   outcome = verdict(views, limit)
+
+  // This step spares the prover a long search.
+  prove every truth: Offset {
+    if most_hold(views, truth) {
+      outcome != (if is_allowed(truth, limit) { Verdict.wrong } else { Verdict.right })
+    }
+  } by {
+    minority_cannot_mislead(views, limit, truth)
+  }
+
   views.filter(view => view.dissents(agreed, outcome, limit))
 }

@@ -6,19 +6,6 @@ proof fn same_names(a: [Text], b: [Text]) {
   require a.all(name => b.has(name)), b.all(name => a.has(name))
 
   claim is_permutation(a, b)
-
-  prove every name in a + b { a.count_of(name) == b.count_of(name) } by {
-    listed_once(a, name)
-    listed_once(b, name)
-  }
-}
-
-proof fn listed_once(names: [Text], name: Text) {
-  require names.all_distinct(each => each)
-
-  claim names.count_of(name) == Int(names.has(name))
-
-  if names.size > 0 { listed_once(names[..names.size - 1], name) }
 }
 
 // Counting the views' votes is the same as counting what each monitor's exchanges show.
@@ -35,7 +22,6 @@ proof fn votes_follow_exchanges(views: [View], records: [Record], limit: Limit, 
     ranges.vote_follows_ranges(view.range, evidence(records, view.monitor), limit)
   }
 
-  permutation_filter(names, monitors(records), monitor => vote(records, monitor, limit) == side)
   prove views.count(view => view.range is some(range) and range.placement(limit) == side)
     == names.count(monitor => vote(records, monitor, limit) == side)
 }
@@ -54,7 +40,6 @@ proof fn sound_views_hold(views: [View], records: [Record], truth: Offset) {
     if is_sound(records, view.monitor, truth) { view.holds(truth) }
   }
 
-  permutation_filter(names, monitors(records), monitor => is_sound(records, monitor, truth))
   prove views.count(view => view.holds(truth))
     >= names.count(monitor => is_sound(records, monitor, truth))
 }
