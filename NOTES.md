@@ -13,6 +13,8 @@
 4. A server is called wrong only when a majority of monitors place it wholly outside the allowed range. Each monitor has one vote.
 5. While most monitors are right about a server, the agreed range holds its true offset, and no monitor that's right is named as a dissenter.
 6. The old verdict is called wrong only when a majority of monitors show the opposite.
+7. However a clock moves, a monitor never votes against one of its own exchanges that's wholly inside or wholly outside the limit.
+8. Every dissenter is named, and a printed range holds all of the exact one.
 
 ## Other rules
 - Names are compared exactly, so `Oslo` and `oslo` are two monitors. A name with a control character is refused.

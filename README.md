@@ -47,13 +47,22 @@ Nor does `wrong` promise that the clock was outside all the time. The agreed ran
 ## What's proved
 - Shifting all four timestamps equally never changes an exchange's range, or whether it's set aside, even across rollover.
 - An exchange that really happened is kept, and its range holds the true offset and is just as wide as the delay. That's for a clock that's under 34 years off, and a round trip of under 68. An exchange that's kept could have happened with any offset in its range.
-- Ranges are compared with the limit exactly. Combining a monitor's ranges never loses a steady clock's offset, and never places a server outside unless one of those ranges does.
-- Each monitor has one vote. A server is called wrong exactly when more than half place it wholly outside, and right exactly when more than half place it wholly inside. The old verdict is called mistaken exactly when it's the opposite of one of those.
-- While most monitors' ranges hold the true offset, the rest can't bring about a false verdict, move the agreed range off that offset, or have one of those monitors named as a dissenter.
+- A real exchange is found to straddle the rollover exactly when its timestamps lie on both sides. That's for an offset and a round trip of under 34 years each.
+- Each line that isn't blank or a comment is either refused, or added once under its own server and monitor. The report isn't written after a line is refused or a read fails.
+- Ranges are compared with the limit exactly. Combining a monitor's ranges never loses a steady clock's offset, and keeps the two promises above for a clock that moves.
+- Rounding a range to microseconds gives the least range that holds the exact one.
 - No input makes the Stet code overflow or index out of range.
 
+These are proved all the way from a server's unpacked exchanges to its verdict, agreed range, dissenters and finding. They stop before those are put into words.
+- Each monitor that has an exchange has one vote, and nobody else has. Its range is made from all of its own possible exchanges, and no others. All that an impossible exchange does to the new verdict is to count its monitor in **Of**.
+- A server is called wrong exactly when more than half of its monitors place it wholly outside, and then more than half made an exchange whose own range is wholly outside. It's called right exactly when more than half place it wholly inside, which may rest on several exchanges together.
+- The agreed range runs from the lowest offset that a majority allow to the highest. Every dissenter is named, and nobody else.
+- The old verdict is the C module's answer for all of the server's exchanges, with the same limit. It's called mistaken exactly when it's the opposite of the new one, and "without proof" exactly when that's undecided.
+- Call a monitor sound if it has a possible exchange, and each of those holds a steady clock's true offset. While most are sound, the rest can't bring about a false verdict, move the agreed range off that offset, or have a sound one named as a dissenter.
+
 ## What's only tested
-- The C module and its unpacking, the reading of lines, and the report, with its rounding and its notes on rollover.
-- That each monitor's range is made from just its own kept exchanges, and that every dissenter is named. Tests compare the path from exchanges to verdicts, agreed range and dissenters with a model that tries every offset.
+- The C module, and turning hex into timestamps.
+- The options, the exit codes, and that each of a file's lines is passed on with its number.
+- The report's text. Its rows, notes and totals are compared with a plain model's (src/model.tests), on drawn files that mix three servers and five monitors, with impossible exchanges, rollovers and ties to the tick. Printed ranges of any size are read back, and have to hold the exact ones. The table's padding is checked only on fixed files.
 
 Three million exchanges, for 5,000 servers with 100 monitors each, took 16 s and 320 MB. The time for a server grows with the square of its monitors, and was 13 s for 30,000.
