@@ -61,7 +61,7 @@ These are proved all the way from a server's unpacked exchanges to its verdict, 
 - Call a monitor sound if it has a possible exchange, and each of those holds a steady clock's true offset. While most are sound, the rest can't bring about a false verdict, move the agreed range off that offset, or have a sound one named as a dissenter.
 
 ## What's only tested
-- The C module, and turning hex into timestamps.
+- The C module, turning hex into timestamps, and that a line is refused only if it's malformed.
 - The options, the exit codes, and that each of a file's lines is passed on with its number.
 - The report's text. Its rows, notes and totals are compared with a plain model's (src/model.tests), on drawn files that mix three servers and five monitors, with impossible exchanges, rollovers and ties to the tick. Printed ranges of any size are read back, and have to hold the exact ones. The table's padding is checked only on fixed files.
 
