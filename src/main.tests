@@ -49,3 +49,19 @@ test "the command prints the model's report for a mixed file" (trips: Trips, lim
     expect model.unpadded_lines(ran.stdout) == model.report_lines(trips, limit)
   })
 }
+
+test "an invisible character can't split a server, and leave one monitor to condemn it"
+    with scenarios {
+  // A byte-order mark, as joining two files can leave, and three kinds of space.
+  hidden = each("\u{feff}", "\u{200b}", "\u{a0}", "\u{3000}")
+  fast = "00000001.00000000 00000001.80000000 00000001.80000000 00000001.00000000"
+  exact = "00000001.00000000 00000001.00000000 00000001.00000000 00000001.00000000"
+  with_tool(() => {
+    ran = run_command(
+      "",
+      input: "tick oslo {fast}\n{hidden}tick lima {exact}\n{hidden}tick pune {exact}\n",
+    )
+    expect ran.exit_code == 1 and ran.stdout == ""
+    expect ran.stderr.starts_with("offset-check: line 2: a name ")
+  })
+}
