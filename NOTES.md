@@ -17,7 +17,7 @@
 8. Every dissenter is named, and a printed range holds all of the exact one.
 
 ## Other rules
-- Names are compared exactly, so `Oslo` and `oslo` are two monitors. A name with a control character is refused.
+- Names are compared exactly, so `Oslo` and `oslo` are two monitors. A name with a control or invisible character is refused, such as a no-break space, a zero-width joiner, or a byte-order mark that isn't at the start of the file.
 - One malformed line stops the run, with no report, since leaving it out could change a majority.
 - A timestamp of zero is the moment of rollover, and not NTP's "unknown". Otherwise rule 1 wouldn't hold.
 - Offsets are only known modulo 136 years, so a range is placed with its middle within 68 years of zero. The limit can be at most 10^12 ms, which is 31 years.

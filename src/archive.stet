@@ -1,5 +1,6 @@
 // Reads saved exchanges. Each line has a server, a monitor and four timestamps.
 import codec
+import unicode
 import ./exchanges { Exchange }
 import ./legacy { Legacy }
 
@@ -10,7 +11,7 @@ pub type Archive { pub readonly by_server: Map<Text, List<Record>> }
 
 pub table Problem   | message: LogLine {
   wrong_field_count | "expected a server, a monitor and four timestamps"
-  bad_name          | "a name has to be UTF-8, with no control characters"
+  bad_name          | "a name has to be UTF-8, with no control or invisible characters"
   bad_timestamp     | "a timestamp has to be 8 hex digits, a dot and 8 more"
 }
 
@@ -62,8 +63,11 @@ pub fn Archive.add_line(edit self, line: Int, text: [u8]) {
 
 fn parse_name(field: [u8]) -> Str? {
   name = try field.utf8()
-  if name.chars.any(c => c.is_unsafe_to_print()) { none } else { name }
+  if name.chars.any(c => c.is_unsafe_to_print() or is_invisible(c)) { none } else { name }
 }
+
+// With one of these, what looks like one server or monitor would be counted as two.
+fn is_invisible(c: Char) -> Bool { c.is_space() or unicode.is_default_ignorable(c) }
 
 // Returns the eight bytes of a timestamp such as eeeb0000.80000000.
 fn packed_timestamp(field: [u8]) -> List<u8>? {

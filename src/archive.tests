@@ -56,3 +56,14 @@ test "a name that could garble the report is refused" {
   expect archive.add_line(1, concat([bad, " oslo", rest])) fails :bad_name
   expect archive.add_line(1, concat(["tick ", bad, rest])) fails :bad_name
 }
+
+test "a name may be in any script, but may hide nothing" {
+  name = each("ntp-1.example", "[2001:db8::1]", "zu\u{308}rich", "東京", "قطر")
+  hidden = each("\u{feff}", "\u{ad}", "\u{2060}", "\u{202f}")
+  rest = "{stamps} 00000007.00000008"
+  var archive = Archive.new()
+  expect archive.add_line(1, "{name}{hidden} {name} {rest}") fails :bad_name
+  expect archive.add_line(2, "{name} {name}{hidden} {rest}") fails :bad_name
+  archive.add_line(3, "{name} {name} {rest}")
+  expect archive.by_server.has(name)
+}
