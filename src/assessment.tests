@@ -47,10 +47,14 @@ test "a clock that moved is judged by the least stretch that it must have crosse
   expect lone_verdict([(-210, -200), (-150, -50)]) == :wrong
 }
 
-// README.md warns of this, and NOTES.md has it as an open question.
-test "a clock that may have gone from too slow to too fast can be called right" {
-  expect lone_verdict([(-200, 50), (60, 300)]) == :right
-  expect lone_verdict([(-200, 60), (50, 300)]) == :right
+test "a clock that was outside at each exchange isn't said to be wrongly rejected" {
+  // The first pair of ranges are apart, and the second pair overlap.
+  exchanges = each(
+    [even_exchange(-150, 125), even_exchange(450, 400)],
+    [even_exchange(-110, 125), even_exchange(400, 400)],
+  )
+  records = exchanges.map(exchange => from("oslo", exchange))
+  expect assess(records, 100).finding == :unproven_rejection
 }
 
 // The model works in whole seconds that never roll over, and tries each offset in turn.
