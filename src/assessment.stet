@@ -121,6 +121,21 @@ spec fn saw_it_outside(records: [Record], monitor: Text, limit: Limit) -> Bool {
   }
 }
 
+// More than half of the monitors made a possible exchange whose own range is wholly inside.
+spec fn most_saw_it_inside(records: [Record], limit: Limit) -> Bool {
+  2 * monitors(records).count(monitor => saw_it_inside(records, monitor, limit))
+    > monitors(records).size
+}
+
+spec fn saw_it_inside(records: [Record], monitor: Text, limit: Limit) -> Bool {
+  any record in records {
+    record.monitor == monitor
+      and record.exchange.measure() is :possible(range)
+      and ranges.is_allowed(range.low, limit)
+      and ranges.is_allowed(range.high, limit)
+  }
+}
+
 pub fn assess(records: [Record], limit: Limit) -> Assessment {
   require records.size > 0
 
@@ -154,6 +169,9 @@ pub fn assess(records: [Record], limit: Limit) -> Assessment {
   claim if result.verdict == :wrong { most_saw_it_outside(records, limit) } by {
     outside_votes_have_witnesses(records, limit)
   }
+
+  // No server is cleared unless most monitors saw it inside, however its clock moved.
+  claim if result.verdict == :right { most_saw_it_inside(records, limit) }
 
   // While most monitors are sound, no exchanges that the others send can do harm.
   claim every truth: Offset {
