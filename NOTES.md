@@ -1,7 +1,7 @@
 # Notes
 
 ## Open questions
-- **Should `right` need an exchange that's wholly inside the limit?** Today it doesn't: -200 to 50 ms and 60 to 300 ms give `right`, though the clock may have been outside at both (README.md, "A clock that moves"). SPEC.md only limits `wrong`. Ranges that overlap can hide the same step, so a stricter rule would have to cover those too, and would leave some steady, distant servers undecided.
+- **May `right` suppose that a clock was steady?** Today it doesn't, so each monitor needs one exchange that's wholly inside the limit. A steady server with only -200 to 60 ms and 50 to 300 ms is undecided, since one that stepped from -150 to 250 gives the same timestamps. Supposing it would clear both.
 - **A majority of which monitors?** Every monitor that has an exchange with the server counts, even if all of its exchanges were set aside. So a lone monitor can't condemn a server because the others' data was bad.
 - **What is the allowed range?** SPEC.md gives none. It's 100 ms either way unless the user says otherwise, and its ends are allowed.
 - **What if no majority places a server inside or outside?** It's called undecided, and the old verdict is called unproven, not wrong.
@@ -14,7 +14,8 @@
 5. While most monitors are right about a server, the agreed range holds its true offset, and no monitor that's right is named as a dissenter.
 6. The old verdict is called wrong only when a majority of monitors show the opposite.
 7. However a clock moves, a monitor never votes against one of its own exchanges that's wholly inside or wholly outside the limit.
-8. Every dissenter is named, and a printed range holds all of the exact one.
+8. A server is called right only when a majority of monitors each made an exchange that's wholly inside the limit.
+9. Every dissenter is named, and a printed range holds all of the exact one.
 
 ## Other rules
 - Names are compared exactly, so `Oslo` and `oslo` are two monitors. A name with a control or invisible character is refused, such as a no-break space, a zero-width joiner, or a byte-order mark that isn't at the start of the file.

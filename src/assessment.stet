@@ -69,15 +69,16 @@ spec fn most_show(records: [Record], limit: Limit, side: Placement) -> Bool {
     > monitors(records).size
 }
 
-// Each monitor has one view, however many exchanges it made, and nobody else has one. Its range
-// comes from all of its own possible exchanges, and from no others.
-spec fn are_views_of(views: [View], records: [Record]) -> Bool {
+// Each monitor has one view, however many exchanges it made, and nobody else has one. Its range and
+// its vote come from all of its own possible exchanges, and from no others.
+spec fn are_views_of(views: [View], records: [Record], limit: Limit) -> Bool {
   is_permutation(views.map(view => view.monitor), monitors(records))
     and views.all(view => ranges.is_combination(view.range, evidence(records, view.monitor)))
+    and views.all(view => view.vote == vote(records, view.monitor, limit))
 }
 
-fn monitor_views(records: [Record]) -> List<View> {
-  claim are_views_of(result, records)
+fn monitor_views(records: [Record], limit: Limit) -> List<View> {
+  claim are_views_of(result, records, limit)
 
   // Each monitor has one vote, however many exchanges it made.
   claim every record in records { result.any(view => view.monitor == record.monitor) }
@@ -85,13 +86,16 @@ fn monitor_views(records: [Record]) -> List<View> {
     every j in 0..i { result[i].monitor != result[j].monitor }
   }
 
-  views = records
-    .group_by(record => record.monitor)
-    .map((monitor, own) => View { monitor, range: ranges.combined(kept_ranges(own)) })
+  views = records.group_by(record => record.monitor).map((monitor, own) => {
+    kept = kept_ranges(own)
+    View { monitor, range: ranges.combined(kept), vote: ranges.vote(kept, limit) }
+  })
+
   prove every view in views {
     ranges.is_combination(view.range, evidence(records, view.monitor))
   }
 
+  prove every view in views { view.vote == vote(records, view.monitor, limit) }
   prove every view in views { records.any(record => record.monitor == view.monitor) }
   proof same_names(views.map(view => view.monitor), monitors(records))
   views
@@ -139,15 +143,15 @@ spec fn saw_it_inside(records: [Record], monitor: Text, limit: Limit) -> Bool {
 pub fn assess(records: [Record], limit: Limit) -> Assessment {
   require records.size > 0
 
-  claim are_views_of(result.views, records)
+  claim are_views_of(result.views, records, limit)
   claim (result.verdict == :wrong) == most_show(records, limit, :outside)
   claim (result.verdict == :right) == most_show(records, limit, :inside)
-  claim (result.verdict == :wrong) == votes.most_place(result.views, limit, :outside)
-  claim (result.verdict == :right) == votes.most_place(result.views, limit, :inside)
+  claim (result.verdict == :wrong) == votes.most_place(result.views, :outside)
+  claim (result.verdict == :right) == votes.most_place(result.views, :inside)
 
   claim votes.is_agreed_range(result.agreed, result.views)
   claim result.dissenters
-    == result.views.filter(view => votes.is_dissenter(view, result.views, result.agreed, limit))
+    == result.views.filter(view => votes.is_dissenter(view, result.views, result.agreed))
 
   // The old verdict is what the old module said of all of the exchanges, with the same limit.
   claim any Legacy.judge(given, given_limit) returned answer {
@@ -157,9 +161,9 @@ pub fn assess(records: [Record], limit: Limit) -> Assessment {
   }
 
   claim (result.finding == :wrongly_accepted)
-    == (result.previous.is_accepted and votes.most_place(result.views, limit, :outside))
+    == (result.previous.is_accepted and votes.most_place(result.views, :outside))
   claim (result.finding == :wrongly_rejected)
-    == (not result.previous.is_accepted and votes.most_place(result.views, limit, :inside))
+    == (not result.previous.is_accepted and votes.most_place(result.views, :inside))
   claim (result.finding == :unproven_acceptance)
     == (result.previous.is_accepted and result.verdict == :undecided)
   claim (result.finding == :unproven_rejection)
@@ -171,7 +175,9 @@ pub fn assess(records: [Record], limit: Limit) -> Assessment {
   }
 
   // No server is cleared unless most monitors saw it inside, however its clock moved.
-  claim if result.verdict == :right { most_saw_it_inside(records, limit) }
+  claim if result.verdict == :right { most_saw_it_inside(records, limit) } by {
+    inside_votes_have_witnesses(records, limit)
+  }
 
   // While most monitors are sound, no exchanges that the others send can do harm.
   claim every truth: Offset {
@@ -182,22 +188,22 @@ pub fn assess(records: [Record], limit: Limit) -> Assessment {
         and result.dissenters.all(named => not is_sound(records, named.monitor, truth))
     }
   } by {
-    sound_views_hold(result.views, records, truth)
+    sound_views_are_right(result.views, records, limit, truth)
     votes.minority_cannot_mislead(result.views, limit, truth)
   }
 
   // The old module gets the impossible exchanges too, since it never set any aside.
   previous = Legacy.judge(records.map(record => record.exchange), limit)
-  views = monitor_views(records)
+  views = monitor_views(records, limit)
   proof votes_follow_exchanges(views, records, limit, :outside)  // This decides `wrong`.
   proof votes_follow_exchanges(views, records, limit, :inside)   // This decides `right`.
-  verdict = votes.verdict(views, limit)
+  verdict = votes.verdict(views)
   Assessment {
     previous,
     views,
     agreed: votes.agreed_range(views),
     verdict,
-    dissenters: votes.dissenters(views, limit),
+    dissenters: votes.dissenters(views),
     finding: finding(previous.is_accepted, verdict),
   }
 }

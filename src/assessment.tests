@@ -94,12 +94,25 @@ fn model_view(trips: [Trip]) -> List<Int> {
   allowed
 }
 
+fn model_side(offsets: [Int], limit: Int) -> Placement {
+  if offsets.is_empty() { return :unsure }
+  if offsets.all(offset => offset.abs() <= limit) { return :inside }
+  if offsets.all(offset => offset.abs() > limit) { :outside } else { :unsure }
+}
+
+// A monitor that's sure of a server must have a trip that's as sure.
+fn model_vote(trips: [Trip], limit: Int) -> Placement {
+  side = model_side(model_view(trips), limit)
+  if trips.any(trip => model_side(model_view([trip]), limit) == side) { side } else { :unsure }
+}
+
 test "matches a model that tries every offset" (trips: Trips) {
   limit = each(0..3)
   monitors = Monitor.all.filter(monitor => trips.any(trip => trip.monitor == monitor))
   views = monitors.map(monitor => model_view(trips.filter(trip => trip.monitor == monitor)))
-  inside = views.map(view => view.size > 0 and view.all(offset => offset.abs() <= limit))
-  outside = views.map(view => view.size > 0 and view.all(offset => offset.abs() > limit))
+  sides = monitors.map(monitor => model_vote(trips.filter(trip => trip.monitor == monitor), limit))
+  inside = sides.map(side => side == :inside)
+  outside = sides.map(side => side == :outside)
   is_right = 2 * inside.count(vote => vote) > monitors.size
   is_wrong = 2 * outside.count(vote => vote) > monitors.size
   popular = offsets_between(-9, 9)

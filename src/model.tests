@@ -134,6 +134,11 @@ fn is_outside(span: Span?, limit: Int) -> Bool {
   span is some(own) and max(own.low, -own.high) * 1000 > limit * second
 }
 
+fn votes_inside(trips: [Trip], limit: Int) -> Bool {
+  trips.any(trip => is_inside(monitor_span([trip]), limit))
+    and not trips.any(trip => is_outside(monitor_span([trip]), limit))
+}
+
 fn ms_text(micros: Int) -> Text {
   "{if micros < 0 { "-" } else { "" }}{micros.abs() / 1000}.{(micros.abs() % 1000).zero_pad(3)}"
 }
@@ -154,8 +159,9 @@ fn finding(was_accepted: Bool, verdict: Str) -> Text {
 // One server's row, and its notes on dissenters.
 fn judged(server: Server, trips: [Trip], limit: Int) -> (Text, List<Text>) {
   monitors = Monitor.all.filter(monitor => trips.any(trip => trip.monitor == monitor))
-  spans = monitors.map(monitor => monitor_span(trips.filter(trip => trip.monitor == monitor)))
-  inside = spans.count(span => is_inside(span, limit))
+  made = monitors.map(monitor => trips.filter(trip => trip.monitor == monitor))
+  spans = made.map(own => monitor_span(own))
+  inside = made.count(own => votes_inside(own, limit))
   outside = spans.count(span => is_outside(span, limit))
   is_right = 2 * inside > monitors.size
   is_wrong = 2 * outside > monitors.size
@@ -165,7 +171,9 @@ fn judged(server: Server, trips: [Trip], limit: Int) -> (Text, List<Text>) {
   for i, span in spans {
     own = span else continue
     misses = agreed is some(common) and max(own.low, common.low) > min(own.high, common.high)
-    if misses or (is_right and is_outside(own, limit)) or (is_wrong and is_inside(own, limit)) {
+    if misses
+        or (is_right and is_outside(own, limit))
+        or (is_wrong and votes_inside(made[i], limit)) {
       notes.push("{server.name}: {monitors[i].name} dissents, and places it at {span_text(own)}")
     }
   }

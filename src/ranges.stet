@@ -65,12 +65,12 @@ pub spec fn show_outside(ranges: [Range], limit: Limit) -> Bool {
   fast or slow
 }
 
-// None of a monitor's ranges lies wholly beyond the limit, one rules out a clock that's too fast,
-// and one rules out a clock that's too slow. Those needn't be the same one.
+// One of a monitor's ranges lies wholly within the limit, and none lies wholly beyond it.
 pub spec fn show_inside(ranges: [Range], limit: Limit) -> Bool {
-  ranges.all(range => not is_too_fast(range.low, limit) and not is_too_slow(range.high, limit))
-    and ranges.any(range => not is_too_fast(range.high, limit))
-    and ranges.any(range => not is_too_slow(range.low, limit))
+  ranges.any(range => is_allowed(range.low, limit) and is_allowed(range.high, limit))
+    and ranges.all(
+      range => not is_too_fast(range.low, limit) and not is_too_slow(range.high, limit)
+    )
 }
 
 // Combines one monitor's ranges for a server, and returns none if there are none. If they overlap,
@@ -96,35 +96,35 @@ pub fn combined(ranges: [Range]) -> Range? {
   Range { low: min(highest_low, lowest_high), high: max(highest_low, lowest_high) }
 }
 
-// Says exactly when a monitor votes each way, whether or not its ranges share an offset.
-pub proof fn vote_follows_ranges(whole: Range?, ranges: [Range], limit: Limit) {
-  require is_combination(whole, ranges)
+// Where one monitor's ranges place a server. Two ranges can combine to one that's inside though the
+// clock was outside at both, so a vote for either side needs a range that's wholly on that side.
+pub fn vote(ranges: [Range], limit: Limit) -> Placement {
+  claim (result == :outside) == show_outside(ranges, limit)
+  claim (result == :inside) == show_inside(ranges, limit)
 
-  claim (whole is some(range) and range.placement(limit) == :outside) == show_outside(ranges, limit)
-  claim (whole is some(range) and range.placement(limit) == :inside) == show_inside(ranges, limit)
+  whole = combined(ranges) else return :unsure
+  side = whole.placement(limit)
+  if ranges.any(range => range.placement(limit) == side) { side } else { :unsure }
 }
 
 // A clock that was allowed at each exchange is never placed outside, however it drifted.
 pub proof fn drift_is_not_blamed(ranges: [Range], limit: Limit) {
   require every range in ranges { range.placement(limit) != :outside }
 
-  claim if combined(ranges) is some(whole) { whole.placement(limit) != :outside }
+  claim vote(ranges, limit) != :outside
 }
 
 // A monitor never votes against what one of its own exchanges showed for certain.
 pub proof fn no_exchange_is_overruled(ranges: [Range], seen: Range, limit: Limit) {
   require ranges.has(seen), seen.placement(limit) != :unsure
 
-  claim combined(ranges) is some(whole)
-    and (whole.placement(limit) == seen.placement(limit) or whole.placement(limit) == :unsure)
+  claim vote(ranges, limit) == seen.placement(limit) or vote(ranges, limit) == :unsure
 }
 
-// A clock that was too fast at each exchange, or too slow at each, is never placed inside, however
-// it drifted. One that went from one side to the other may be.
+// A clock that was outside at each exchange is never placed inside, however it moved.
 pub proof fn drift_is_not_excused(ranges: [Range], truths: [Offset], limit: Limit) {
   require truths.size == ranges.size, every i, range in ranges { range.holds(truths[i]) }
-  require truths.all(truth => is_too_fast(truth, limit))
-    or truths.all(truth => is_too_slow(truth, limit))
+  require truths.all(truth => not is_allowed(truth, limit))
 
-  claim if combined(ranges) is some(whole) { whole.placement(limit) != :inside }
+  claim vote(ranges, limit) != :inside
 }

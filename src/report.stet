@@ -25,7 +25,7 @@ pub fn report(saved: Archive, limit: Limit) -> Text {
   for server in saved.by_server.keys().sorted() {
     records = saved.by_server.get(server) else panic("a map has each of its keys")
     judged = assessment.assess(records, limit)
-    rows.push(Column.all.map(column => cell(column, server, judged, limit)))
+    rows.push(Column.all.map(column => cell(column, server, judged)))
     for note in dissent_notes(judged) + exchange_notes(records) { notes.add("{server}: {note}\n") }
     findings.push(judged.finding)
   }
@@ -35,14 +35,14 @@ pub fn report(saved: Archive, limit: Limit) -> Text {
   [heading, grid, notes, totals(findings)].filter(section => not section.is_empty()).join("\n")
 }
 
-fn cell(column: Column, server: Str, judged: Assessment, limit: Limit) -> Text {
+fn cell(column: Column, server: Str, judged: Assessment) -> Text {
   match column {
     :server => server
     :old_average => "{judged.previous.average_ms}"
     :old_verdict => if judged.previous.is_accepted { "accepted" } else { "rejected" }
     :agreed => range_text(judged.agreed)
-    :inside => "{votes.tally(judged.views, limit, :inside)}"
-    :outside => "{votes.tally(judged.views, limit, :outside)}"
+    :inside => "{votes.tally(judged.views, :inside)}"
+    :outside => "{votes.tally(judged.views, :outside)}"
     :monitors => "{judged.views.size}"
     :new_verdict => judged.verdict.name
     :finding => judged.finding.label

@@ -2,7 +2,7 @@
 import ./ranges { Limit, Offset, Placement, Range, is_allowed }
 
 // Where one monitor places the server. It has no range if all of its exchanges were set aside.
-pub data View { monitor: Text, range: Range? }
+pub data View { monitor: Text, range: Range?, vote: Placement }
 
 pub type Verdict = right | wrong | undecided
 
@@ -13,40 +13,43 @@ pub fn View.holds(self, offset: Offset) -> Bool {
   @range is some(range) and range.holds(offset)
 }
 
-pub fn View.placement(self, limit: Limit) -> Placement {
-  range = @range else return :unsure
-  range.placement(limit)
-}
-
-pub fn tally(views: [View], limit: Limit, placement: Placement) -> Int {
-  views.count(view => view.placement(limit) == placement)
-}
+pub fn tally(views: [View], side: Placement) -> Int { views.count(view => view.vote == side) }
 
 fn is_majority(votes: Int, monitors: Size) -> Bool { votes > monitors / 2 }
 
-pub spec fn most_place(views: [View], limit: Limit, placement: Placement) -> Bool {
-  2 * views.count(view => view.range is some(range) and range.placement(limit) == placement)
-    > views.size
+pub spec fn most_place(views: [View], side: Placement) -> Bool {
+  2 * views.count(view => view.vote == side) > views.size
 }
 
 pub spec fn most_hold(views: [View], offset: Offset) -> Bool {
   2 * views.count(view => view.holds(offset)) > views.size
 }
 
-pub fn verdict(views: [View], limit: Limit) -> Verdict {
-  claim (result == :wrong) == most_place(views, limit, :outside)
-  claim (result == :right) == most_place(views, limit, :inside)
-
-  if is_majority(tally(views, limit, :outside), views.size) { return :wrong }
-  if is_majority(tally(views, limit, :inside), views.size) { :right } else { :undecided }
+// The monitor's range holds the true offset, and it doesn't vote for the other side of the limit.
+pub spec fn is_right(view: View, truth: Offset, limit: Limit) -> Bool {
+  view.holds(truth)
+    and view.vote != (if is_allowed(truth, limit) { Placement.outside } else { Placement.inside })
 }
 
-// While most monitors' ranges hold the true offset, the others can't bring about a false verdict.
-pub proof fn minority_cannot_mislead(views: [View], limit: Limit, truth: Offset) {
-  require most_hold(views, truth)
+pub spec fn most_are_right(views: [View], truth: Offset, limit: Limit) -> Bool {
+  2 * views.count(view => is_right(view, truth, limit)) > views.size
+}
 
-  claim if is_allowed(truth, limit) { verdict(views, limit) != :wrong }
-  claim if not is_allowed(truth, limit) { verdict(views, limit) != :right }
+pub fn verdict(views: [View]) -> Verdict {
+  claim (result == :wrong) == most_place(views, :outside)
+  claim (result == :right) == most_place(views, :inside)
+
+  if is_majority(tally(views, :outside), views.size) { return :wrong }
+  if is_majority(tally(views, :inside), views.size) { :right } else { :undecided }
+}
+
+// While most monitors are right, the others can't bring about a false verdict.
+pub proof fn minority_cannot_mislead(views: [View], limit: Limit, truth: Offset) {
+  require most_are_right(views, truth, limit)
+
+  claim most_hold(views, truth)
+  claim if is_allowed(truth, limit) { verdict(views) != :wrong }
+  claim if not is_allowed(truth, limit) { verdict(views) != :right }
 }
 
 // Whether `agreed` runs from the lowest offset that a majority allow to the highest, or is none
@@ -115,48 +118,40 @@ fn is_agreed(views: [View], offset: Offset) -> Bool {
   is_majority(views.count(view => view.holds(offset)), views.size)
 }
 
-// A monitor dissents if its range misses the agreed one, or says the opposite of the verdict.
-fn View.dissents(self, agreed: Range?, outcome: Verdict, limit: Limit) -> Bool {
-  range = @range else return false
-  if agreed is some(common) and not range.overlaps(common) { return true }
+// A monitor dissents if its range misses the agreed one, or it votes the opposite of the verdict.
+fn View.dissents(self, agreed: Range?, outcome: Verdict) -> Bool {
+  if @range is some(own) and agreed is some(common) and not own.overlaps(common) { return true }
   match outcome {
-    :right => range.placement(limit) == :outside
-    :wrong => range.placement(limit) == :inside
+    :right => @vote == :outside
+    :wrong => @vote == :inside
     :undecided => false
   }
 }
 
-pub spec fn is_dissenter(view: View, views: [View], agreed: Range?, limit: Limit) -> Bool {
-  own = view.range else return false
-  (agreed is some(span) and (own.high < span.low or own.low > span.high))
-    or (own.placement(limit) == :outside and most_place(views, limit, :inside))
-    or (own.placement(limit) == :inside and most_place(views, limit, :outside))
+pub spec fn is_dissenter(view: View, views: [View], agreed: Range?) -> Bool {
+  (view.range is some(own)
+      and agreed is some(span)
+      and (own.high < span.low or own.low > span.high))
+    or (view.vote == :outside and most_place(views, :inside))
+    or (view.vote == :inside and most_place(views, :outside))
 }
 
-pub fn dissenters(views: [View], limit: Limit) -> List<View> {
+pub fn dissenters(views: [View]) -> List<View> {
   // Each dissenter is named once, and nobody else is.
   claim if agreed_range(views) returns span {
-    result == views.filter(view => is_dissenter(view, views, span, limit))
+    result == views.filter(view => is_dissenter(view, views, span))
   }
 
   // While most monitors are right, none of those is named.
-  claim every truth: Offset {
-    if most_hold(views, truth) {
-      every named in result { not named.holds(truth) }
-    }
-  }
-
-  agreed = agreed_range(views)
-  outcome = verdict(views, limit)
-
-  // This step spares the prover a long search.
-  prove every truth: Offset {
-    if most_hold(views, truth) {
-      outcome != (if is_allowed(truth, limit) { Verdict.wrong } else { Verdict.right })
+  claim every truth: Offset, limit: Limit {
+    if most_are_right(views, truth, limit) {
+      every named in result { not is_right(named, truth, limit) }
     }
   } by {
     minority_cannot_mislead(views, limit, truth)
   }
 
-  views.filter(view => view.dissents(agreed, outcome, limit))
+  agreed = agreed_range(views)
+  outcome = verdict(views)
+  views.filter(view => view.dissents(agreed, outcome))
 }

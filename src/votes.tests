@@ -10,30 +10,29 @@ fn panel(ends: [(Int, Int)]) -> List<View> {
   List.filled_by(ends.size, i => View {
     monitor: "{Char(u8(Int('a') + i))}",
     range: seconds(ends[i].0, ends[i].1),
+    vote: seconds(ends[i].0, ends[i].1).placement(limit_ms),
   })
 }
 
-fn named(ends: [(Int, Int)]) -> Text {
-  dissenters(panel(ends), limit_ms).map(view => view.monitor).join(" ")
-}
+fn named(ends: [(Int, Int)]) -> Text { dissenters(panel(ends)).map(view => view.monitor).join(" ") }
 
 test "a verdict takes more than half of the monitors" {
-  expect verdict(panel([(3, 4), (3, 4), (0, 1)]), limit_ms) == :wrong
-  expect verdict(panel([(3, 4), (0, 1), (0, 1)]), limit_ms) == :right
-  expect verdict(panel([(3, 4), (3, 4), (0, 1), (0, 1)]), limit_ms) == :undecided
-  expect verdict(panel([(3, 4), (2, 9), (2, 9)]), limit_ms) == :undecided
-  expect verdict([], limit_ms) == :undecided
+  expect verdict(panel([(3, 4), (3, 4), (0, 1)])) == :wrong
+  expect verdict(panel([(3, 4), (0, 1), (0, 1)])) == :right
+  expect verdict(panel([(3, 4), (3, 4), (0, 1), (0, 1)])) == :undecided
+  expect verdict(panel([(3, 4), (2, 9), (2, 9)])) == :undecided
+  expect verdict([]) == :undecided
 }
 
 test "monitors needn't agree on which way a server is wrong" {
   views = panel([(3, 4), (-4, -3), (0, 1)])
-  expect verdict(views, limit_ms) == :wrong and agreed_range(views) is none
+  expect verdict(views) == :wrong and agreed_range(views) is none
 }
 
 test "a monitor with no range counts, but doesn't vote or dissent" {
-  views = panel([(3, 4)]) + [View { monitor: "mute", range: none }]
-  expect verdict(views, limit_ms) == :undecided and agreed_range(views) is none
-  expect dissenters(views + panel([(3, 4)]), limit_ms).is_empty()
+  views = panel([(3, 4)]) + [View { monitor: "mute", range: none, vote: :unsure }]
+  expect verdict(views) == :undecided and agreed_range(views) is none
+  expect dissenters(views + panel([(3, 4)])).is_empty()
 }
 
 test "the agreed range has all that a majority allow" {

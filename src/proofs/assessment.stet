@@ -10,37 +10,30 @@ proof fn same_names(a: [Text], b: [Text]) {
 
 // Counting the views' votes is the same as counting what each monitor's exchanges show.
 proof fn votes_follow_exchanges(views: [View], records: [Record], limit: Limit, side: Placement) {
-  require are_views_of(views, records), side != :unsure
+  require are_views_of(views, records, limit), side != :unsure
 
-  claim votes.most_place(views, limit, side) == most_show(records, limit, side)
+  claim votes.most_place(views, side) == most_show(records, limit, side)
 
   names = views.map(view => view.monitor)
-  prove every view in views {
-    (view.range is some(range) and range.placement(limit) == side)
-      == (vote(records, view.monitor, limit) == side)
-  } by {
-    ranges.vote_follows_ranges(view.range, evidence(records, view.monitor), limit)
-  }
-
-  prove views.count(view => view.range is some(range) and range.placement(limit) == side)
+  prove views.count(view => view.vote == side)
     == names.count(monitor => vote(records, monitor, limit) == side)
 }
 
-proof fn sound_views_hold(views: [View], records: [Record], truth: Offset) {
-  require are_views_of(views, records)
+proof fn sound_views_are_right(views: [View], records: [Record], limit: Limit, truth: Offset) {
+  require are_views_of(views, records, limit)
 
   claim every view in views {
-    if is_sound(records, view.monitor, truth) { view.holds(truth) }
+    if is_sound(records, view.monitor, truth) { votes.is_right(view, truth, limit) }
   }
 
-  claim if most_are_sound(records, truth) { votes.most_hold(views, truth) }
+  claim if most_are_sound(records, truth) { votes.most_are_right(views, truth, limit) }
 
   names = views.map(view => view.monitor)
   prove every view in views {
-    if is_sound(records, view.monitor, truth) { view.holds(truth) }
+    if is_sound(records, view.monitor, truth) { votes.is_right(view, truth, limit) }
   }
 
-  prove views.count(view => view.holds(truth))
+  prove views.count(view => votes.is_right(view, truth, limit))
     >= names.count(monitor => is_sound(records, monitor, truth))
 }
 
@@ -49,5 +42,13 @@ proof fn outside_votes_have_witnesses(records: [Record], limit: Limit) {
 
   prove every monitor in monitors(records) {
     if vote(records, monitor, limit) == :outside { saw_it_outside(records, monitor, limit) }
+  }
+}
+
+proof fn inside_votes_have_witnesses(records: [Record], limit: Limit) {
+  claim if most_show(records, limit, :inside) { most_saw_it_inside(records, limit) }
+
+  prove every monitor in monitors(records) {
+    if vote(records, monitor, limit) == :inside { saw_it_inside(records, monitor, limit) }
   }
 }
