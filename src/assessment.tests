@@ -57,6 +57,29 @@ test "a clock that was outside at each exchange isn't said to be wrongly rejecte
   expect assess(records, 100).finding == :unproven_rejection
 }
 
+fn swinging(monitor: Str) -> List<Record> {
+  [from(monitor, even_exchange(400, 5)), from(monitor, even_exchange(-400, 5))]
+}
+
+test "a clock whose errors cancel in the old average was wrongly accepted" {
+  expect assess(swinging("oslo") + swinging("lima"), 100).finding == :wrongly_accepted
+}
+
+test "a monitor that's far out on both sides dissents" {
+  records = [from("oslo", even_exchange(0, 5)), from("lima", even_exchange(0, 5))]
+  expect assess(records + swinging("pune"), 100).dissenters.map(view => view.monitor) == ["pune"]
+}
+
+test "a steady clock that's 68 years off is wrong, though its ranges fall at both ends" {
+  records = [4000, 6000].map(outward => {
+    exact = exchange_at(ordinary_day, [0, outward, outward, 10_000])
+    at_server = exact.server_received +% (1 << 63)
+    from("oslo", Exchange { ..exact, server_received: at_server, server_sent: at_server })
+  })
+
+  expect assess(records, 100).verdict == :wrong
+}
+
 // The model works in whole seconds that never roll over, and tries each offset in turn.
 type Monitor = oslo | lima | pune | cork
 type Reading = Int where -4 <= it <= 4
