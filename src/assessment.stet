@@ -140,6 +140,17 @@ spec fn saw_it_inside(records: [Record], monitor: Text, limit: Limit) -> Bool {
   }
 }
 
+// The monitor has a possible exchange, and each of those is wholly on this side of the limit.
+spec fn always_saw(records: [Record], monitor: Text, limit: Limit, side: Placement) -> Bool {
+  own = evidence(records, monitor)
+  own.size > 0 and own.all(range => range.placement(limit) == side)
+}
+
+spec fn most_always_saw(records: [Record], limit: Limit, side: Placement) -> Bool {
+  2 * monitors(records).count(monitor => always_saw(records, monitor, limit, side))
+    > monitors(records).size
+}
+
 pub fn assess(records: [Record], limit: Limit) -> Assessment {
   require records.size > 0
 
@@ -177,6 +188,15 @@ pub fn assess(records: [Record], limit: Limit) -> Assessment {
   // No server is cleared unless most monitors saw it inside, however its clock moved.
   claim if result.verdict == :right { most_saw_it_inside(records, limit) } by {
     inside_votes_have_witnesses(records, limit)
+  }
+
+  // Evidence that all points one way is never thrown away.
+  claim if most_always_saw(records, limit, :outside) { result.verdict == :wrong }
+  claim if most_always_saw(records, limit, :inside) { result.verdict == :right }
+  claim every view in result.views {
+    if result.verdict == :right and always_saw(records, view.monitor, limit, :outside) {
+      result.dissenters.has(view)
+    }
   }
 
   // While most monitors are sound, no exchanges that the others send can do harm.
