@@ -13,7 +13,7 @@
 4. A server is called wrong only when a majority of monitors place it wholly outside the allowed range. Each monitor has one vote.
 5. While most monitors are right about a server, the agreed range holds its true offset, and no monitor that's right is named as a dissenter.
 6. The old verdict is called wrong only when a majority of monitors show the opposite.
-7. However a clock moves, a monitor never votes against one of its own exchanges that's wholly inside or wholly outside the limit.
+7. However a clock moves, a monitor never votes against one of its own exchanges that's wholly inside or wholly outside the limit. If all of them are inside, or all outside, it votes that way.
 8. A server is called right only when a majority of monitors each made an exchange that's wholly inside the limit.
 9. Every dissenter is named, and a printed range holds all of the exact one.
 
@@ -22,7 +22,7 @@
 - One malformed line stops the run, with no report, since leaving it out could change a majority.
 - A timestamp of zero is the moment of rollover, and not NTP's "unknown". Otherwise rule 1 wouldn't hold.
 - Offsets are only known modulo 136 years, so a range is placed with its middle within 68 years of zero. The limit can be at most 10^12 ms, which is 31 years.
-- The monitors that call a server wrong needn't agree on whether it's fast or slow.
+- The monitors that call a server wrong needn't agree on whether it's fast or slow, and nor need one monitor's exchanges.
 - A file is taken as one period. If a monitor saw a server inside the limit at one time and outside at another, it counts as neither.
 - The old average covers all of a server's exchanges, including those that are set aside.
 - Servers are listed by name. Printed ranges are rounded outward to a microsecond, but verdicts use the exact ones.

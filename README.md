@@ -29,7 +29,7 @@ The exit code is 0 whatever the verdicts, 1 for a malformed line, 2 for a bad op
 
 - **An exchange** gives a range of offsets that's as wide as its network delay. It's set aside if either clock ran backward, or the server held the request for longer than the round trip.
 - **A monitor's range** is the part that its exchanges share. If they share none, a clock moved, and the range is the least stretch that it must have crossed.
-- **In** counts the monitors that have an exchange wholly inside the allowed range, and none wholly outside it. **Out** counts those whose range is wholly outside, and **Of** counts them all. More than half make a server `right` or `wrong`. Otherwise it's `undecided`, and the old verdict is "without proof".
+- **In** counts the monitors that have an exchange wholly inside the allowed range, and none wholly outside it. **Out** counts those whose range is wholly outside, or that have an exchange wholly outside on each side and none wholly inside. **Of** counts them all. More than half make a server `right` or `wrong`. Otherwise it's `undecided`, and the old verdict is "without proof".
 - **The agreed offset** spans every offset that more than half of the monitors allow. It's positive if the server is ahead.
 - **A monitor dissents** if its range misses the agreed one, or it counts as In for a `wrong` server, or as Out for a `right` one.
 
@@ -38,24 +38,25 @@ The old module is in legacy/, with its mistakes marked.
 ## A clock that moves
 A file is taken as one period. However a clock moved in it, a monitor whose exchanges each hold the offset of their moment:
 - never counts as Out if the clock was allowed at each exchange, or if any one range is wholly inside
-- never counts as In if the clock was outside at each exchange, or if any one range is wholly outside.
+- never counts as In if the clock was outside at each exchange, or if any one range is wholly outside
+- always counts as In if all of its ranges are wholly inside, and as Out if all are wholly outside, on either side.
 
 So ranges of -200 to 60 ms and 50 to 300 ms don't count as In, though the part that they share is inside: the clock may have stepped from -150 to 250. **`right` doesn't promise that a moving clock was allowed at every exchange,** only at one for each monitor that counts as In.
 
-Nor does `wrong` promise that the clock was outside all the time. The agreed range may miss offsets that it had, and a sound monitor that asked at another time may be named as a dissenter. Use short periods for clocks that step.
+Nor does `wrong` promise that the clock was outside all the time. The agreed range may miss offsets that it had, or be just the gap that it jumped, and a sound monitor that asked at another time may be named as a dissenter. Use short periods for clocks that step.
 
 ## What's proved
 - Shifting all four timestamps equally never changes an exchange's range, or whether it's set aside, even across rollover.
 - An exchange that really happened is kept, and its range holds the true offset and is just as wide as the delay. That's for a clock that's under 34 years off, and a round trip of under 68. An exchange that's kept could have happened with any offset in its range.
 - A real exchange is found to straddle the rollover exactly when its timestamps lie on both sides. That's for an offset and a round trip of under 34 years each.
 - Each line that isn't blank or a comment is either refused, or added once under its own server and monitor. The report isn't written after a line is refused or a read fails.
-- Ranges are compared with the limit exactly. Combining a monitor's ranges never loses a steady clock's offset. Its vote keeps the two promises above for a clock that moves.
+- Ranges are compared with the limit exactly. Combining a monitor's ranges never loses a steady clock's offset. Its vote keeps the three promises above for a clock that moves.
 - Rounding a range to microseconds gives the least range that holds the exact one.
 - No input makes the Stet code overflow or index out of range.
 
 These are proved all the way from a server's unpacked exchanges to its verdict, agreed range, dissenters and finding. They stop before those are put into words.
 - Each monitor that has an exchange has one vote, and nobody else has. Its range and its vote are made from all of its own possible exchanges, and no others. All that an impossible exchange does to the new verdict is to count its monitor in **Of**.
-- A server is called wrong exactly when more than half of its monitors place it wholly outside, and then more than half made an exchange whose own range is wholly outside. It's called right exactly when more than half count as In, and then more than half made an exchange whose own range is wholly inside.
+- A server is called wrong exactly when more than half of its monitors count as Out, and then more than half made an exchange whose own range is wholly outside. It's called right exactly when more than half count as In, and then more than half made an exchange whose own range is wholly inside.
 - The agreed range runs from the lowest offset that a majority allow to the highest. Every dissenter is named, and nobody else.
 - The old verdict is the C module's answer for all of the server's exchanges, with the same limit. It's called mistaken exactly when it's the opposite of the new one, and "without proof" exactly when that's undecided.
 - Call a monitor sound if it has a possible exchange, and each of those holds a steady clock's true offset. While most are sound, the rest can't bring about a false verdict, move the agreed range off that offset, or have a sound one named as a dissenter.

@@ -191,12 +191,20 @@ pub fn assess(records: [Record], limit: Limit) -> Assessment {
   }
 
   // Evidence that all points one way is never thrown away.
-  claim if most_always_saw(records, limit, :outside) { result.verdict == :wrong }
-  claim if most_always_saw(records, limit, :inside) { result.verdict == :right }
+  claim if most_always_saw(records, limit, :outside) { result.verdict == :wrong } by {
+    one_sided_evidence_votes(records, limit, :outside)
+  }
+
+  claim if most_always_saw(records, limit, :inside) { result.verdict == :right } by {
+    one_sided_evidence_votes(records, limit, :inside)
+  }
+
   claim every view in result.views {
     if result.verdict == :right and always_saw(records, view.monitor, limit, :outside) {
       result.dissenters.has(view)
     }
+  } by {
+    one_sided_evidence_votes(records, limit, :outside)
   }
 
   // While most monitors are sound, no exchanges that the others send can do harm.

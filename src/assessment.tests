@@ -38,11 +38,14 @@ fn lone_verdict(ends: [(Int, Int)]) -> Verdict {
   assess(records, 100).verdict
 }
 
-test "a clock that moved is judged by the least stretch that it must have crossed" {
+test "a clock that moved is judged by the exchanges that are sure of it" {
   expect lone_verdict([(-90, -80), (80, 90)]) == :right
   expect lone_verdict([(0, 10), (60, 300)]) == :right
   expect lone_verdict([(0, 10), (200, 210)]) == :undecided
-  expect lone_verdict([(-210, -200), (200, 210)]) == :undecided
+  expect lone_verdict([(-150, 50), (200, 210)]) == :undecided
+  expect lone_verdict([(-210, -200), (0, 10), (200, 210)]) == :undecided
+  expect lone_verdict([(-210, -200), (200, 210)]) == :wrong
+  expect lone_verdict([(-210, -200), (-900, 900), (200, 210)]) == :wrong
   expect lone_verdict([(50, 150), (200, 210)]) == :wrong
   expect lone_verdict([(-210, -200), (-150, -50)]) == :wrong
 }
@@ -123,8 +126,15 @@ fn model_side(offsets: [Int], limit: Int) -> Placement {
   if offsets.all(offset => offset.abs() > limit) { :outside } else { :unsure }
 }
 
-// A monitor that's sure of a server must have a trip that's as sure.
+// A monitor that's sure of a server must have a trip that's as sure. Trips that are outside in both
+// directions make it sure, unless another is inside.
 fn model_vote(trips: [Trip], limit: Int) -> Placement {
+  alone = trips.map(trip => model_view([trip]))
+  signs = alone.filter(view => model_side(view, limit) == :outside).map(view => view[0].sign())
+  if signs.has(1) and signs.has(-1) and alone.all(view => model_side(view, limit) != :inside) {
+    return :outside
+  }
+
   side = model_side(model_view(trips), limit)
   if trips.any(trip => model_side(model_view([trip]), limit) == side) { side } else { :unsure }
 }

@@ -139,6 +139,16 @@ fn votes_inside(trips: [Trip], limit: Int) -> Bool {
     and not trips.any(trip => is_outside(monitor_span([trip]), limit))
 }
 
+fn saw_only_both_extremes(trips: [Trip], limit: Int) -> Bool {
+  far = trips.filter(trip => is_outside(monitor_span([trip]), limit))
+  0 < far.count(trip => trip.offset() > 0) < far.size
+    and not trips.any(trip => is_inside(monitor_span([trip]), limit))
+}
+
+fn votes_outside(trips: [Trip], limit: Int) -> Bool {
+  is_outside(monitor_span(trips), limit) or saw_only_both_extremes(trips, limit)
+}
+
 fn ms_text(micros: Int) -> Text {
   "{if micros < 0 { "-" } else { "" }}{micros.abs() / 1000}.{(micros.abs() % 1000).zero_pad(3)}"
 }
@@ -162,7 +172,7 @@ fn judged(server: Server, trips: [Trip], limit: Int) -> (Text, List<Text>) {
   made = monitors.map(monitor => trips.filter(trip => trip.monitor == monitor))
   spans = made.map(own => monitor_span(own))
   inside = made.count(own => votes_inside(own, limit))
-  outside = spans.count(span => is_outside(span, limit))
+  outside = made.count(own => votes_outside(own, limit))
   is_right = 2 * inside > monitors.size
   is_wrong = 2 * outside > monitors.size
   agreed = agreed_span(spans)
@@ -172,9 +182,11 @@ fn judged(server: Server, trips: [Trip], limit: Int) -> (Text, List<Text>) {
     own = span else continue
     misses = agreed is some(common) and max(own.low, common.low) > min(own.high, common.high)
     if misses
-        or (is_right and is_outside(own, limit))
+        or (is_right and votes_outside(made[i], limit))
         or (is_wrong and votes_inside(made[i], limit)) {
-      notes.push("{server.name}: {monitors[i].name} dissents, and places it at {span_text(own)}")
+      var says = "places it at {span_text(own)}"
+      if saw_only_both_extremes(made[i], limit) { says = "finds it both too fast and too slow" }
+      notes.push("{server.name}: {monitors[i].name} dissents, and {says}")
     }
   }
 

@@ -55,14 +55,14 @@ spec fn is_lowest_high(end: Offset, ranges: [Range]) -> Bool {
   ranges.any(range => range.high == end) and ranges.all(range => range.high >= end)
 }
 
-// One of a monitor's ranges lies wholly beyond the limit, and all of them reach beyond it on that
-// side.
+// One of a monitor's ranges lies wholly beyond the limit, and each of them reaches beyond it on a
+// side where one does.
 pub spec fn show_outside(ranges: [Range], limit: Limit) -> Bool {
   fast = ranges.any(range => is_too_fast(range.low, limit))
-    and ranges.all(range => is_too_fast(range.high, limit))
   slow = ranges.any(range => is_too_slow(range.high, limit))
-    and ranges.all(range => is_too_slow(range.low, limit))
-  fast or slow
+  (fast or slow) and ranges.all(range => {
+    (fast and is_too_fast(range.high, limit)) or (slow and is_too_slow(range.low, limit))
+  })
 }
 
 // One of a monitor's ranges lies wholly within the limit, and none lies wholly beyond it.
@@ -103,8 +103,14 @@ pub fn vote(ranges: [Range], limit: Limit) -> Placement {
   claim (result == :inside) == show_inside(ranges, limit)
 
   whole = combined(ranges) else return :unsure
-  side = whole.placement(limit)
-  if ranges.any(range => range.placement(limit) == side) { side } else { :unsure }
+  outside = ranges.filter(range => range.placement(limit) == :outside)
+  if ranges.any(range => range.placement(limit) == :inside) {
+    return if outside.is_empty() { :inside } else { :unsure }
+  }
+
+  // Ranges on both sides of the limit combine to one that spans it.
+  is_on_both_sides = outside.any(range => range.low > 0) and outside.any(range => range.high < 0)
+  if is_on_both_sides or whole.placement(limit) == :outside { :outside } else { :unsure }
 }
 
 // A clock that was allowed at each exchange is never placed outside, however it drifted.

@@ -3,7 +3,7 @@ import unicode { Align }
 import ./archive { Archive, Record }
 import ./assessment { Assessment, Finding }
 import ./ranges { Limit, Range, ticks_per_second }
-import ./votes
+import ./votes { View }
 
 table Column  | heading: Str    | align: Align {
   server      | "Server"        | :left
@@ -52,7 +52,13 @@ fn cell(column: Column, server: Str, judged: Assessment) -> Text {
 fn dissent_notes(judged: Assessment) -> List<Text> {
   judged.dissenters
     .sorted_by(view => view.monitor[..])
-    .map(view => "{view.monitor} dissents, and places it at {range_text(view.range)}")
+    .map(view => "{view.monitor} dissents, and {opinion(view)}")
+}
+
+fn opinion(view: View) -> Text {
+  // Such a range is only the gap between exchanges that are outside on opposite sides.
+  if view.vote == :outside and view.holds(0) { return "finds it both too fast and too slow" }
+  "places it at {range_text(view.range)}"
 }
 
 fn exchange_notes(records: [Record]) -> List<Text> {

@@ -47,6 +47,15 @@ test "a report with nothing to note has only the table and the totals" {
     """
 }
 
+test "a dissenter that saw both sides isn't said to place the server between them" {
+  expect report_on([
+    "tick oslo 00000002.00000000 00000002.00000000 00000002.00000000 00000002.00000000",
+    "tick lima 00000002.00000000 00000002.00000000 00000002.00000000 00000002.00000000",
+    "tick pune 00000002.00000000 00000001.00000000 00000001.00000000 00000002.00000000",
+    "tick pune 00000002.00000000 00000003.00000000 00000003.00000000 00000002.00000000",
+  ]).contains("\ntick: pune dissents, and finds it both too fast and too slow\n")
+}
+
 test "an empty archive says so" {
   expect report_on(["# nothing yet"]) == "There are no exchanges.\n"
 }

@@ -52,3 +52,17 @@ proof fn inside_votes_have_witnesses(records: [Record], limit: Limit) {
     if vote(records, monitor, limit) == :inside { saw_it_inside(records, monitor, limit) }
   }
 }
+
+proof fn one_sided_evidence_votes(records: [Record], limit: Limit, side: Placement) {
+  require side != :unsure
+
+  claim every monitor: Text {
+    if always_saw(records, monitor, limit, side) { vote(records, monitor, limit) == side }
+  }
+
+  claim if most_always_saw(records, limit, side) { most_show(records, limit, side) }
+
+  prove every monitor: Text {
+    if always_saw(records, monitor, limit, side) { vote(records, monitor, limit) == side }
+  }
+}
