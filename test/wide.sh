@@ -1,0 +1,21 @@
+#!/bin/sh
+set -eu
+# Runs the built program, $PROGRAM, on 200,000 exchanges that all pile up in one place. Each run
+# takes a few seconds, and would take minutes if its time grew with the square of its input.
+
+# Runs it on lines whose server and monitor are the awk expressions $1 and $2 of the line's index,
+# i. Most exchanges are near zero and all different, and every third is a second fast.
+run() {
+  awk "BEGIN {
+    for (i = 0; i < 200000; i++) {
+      at_server = sprintf(\"%08x.%08x\", i % 3 ? 1 : 2, 1000000 + i * 7919 % 200000)
+      print $1, $2, \"00000001.00000000\", at_server, at_server, \"00000001.01000000\"
+    }
+  }" > input
+  (ulimit -t 60 && "$PROGRAM" input > report)
+}
+
+# One server, with a monitor for each exchange.
+run '"tick"' '"m" i'
+grep -q ' -3.639 to 0.245  133333  66667  200000  right ' report
+test "$(grep -c ' dissents, ' report)" = 66667
