@@ -19,3 +19,11 @@ run() {
 run '"tick"' '"m" i'
 grep -q ' -3.639 to 0.245  133333  66667  200000  right ' report
 test "$(grep -c ' dissents, ' report)" = 66667
+
+# One server and one monitor.
+run '"tick"' '"oslo"'
+grep -q '  0  *0  *1  undecided ' report
+
+# A server for each exchange.
+run '"s" i' '"oslo"'
+tail -n 1 report | grep -q '^200,000 servers: .* 200000 confirmed'
