@@ -74,8 +74,8 @@ pub fn agreed_range(views: [View]) -> Range? {
 
   // A majority can only begin or end where some monitor's range does.
   known = views.filter_map(view => view.range)
-  starts = known.map(range => range.low).filter(end => is_agreed(views, end))
-  stops = known.map(range => range.high).filter(end => is_agreed(views, end))
+  starts = agreed_among(known.map(range => range.low), views)
+  stops = agreed_among(known.map(range => range.high), views)
   prove every offset: Offset {
     if most_hold(views, offset) {
       starts.has(core(views, offset).low) and stops.has(core(views, offset).high)
@@ -114,8 +114,40 @@ proof fn core_is_agreed(views: [View], offset: Offset) {
   }
 }
 
-fn is_agreed(views: [View], offset: Offset) -> Bool {
-  is_majority(views.count(view => view.holds(offset)), views.size)
+// Returns the offsets that a majority allow. Sorting saves asking each monitor about each offset.
+fn agreed_among(offsets: [Offset], views: [View]) -> List<Offset> {
+  claim result == offsets.filter(offset => most_hold(views, offset))
+
+  known = views.filter_map(view => view.range)
+  lows = known.map(range => range.low).sorted()
+  highs = known.map(range => range.high).sorted()
+  prove every offset in offsets {
+    holding(lows, highs, offset) == views.count(view => view.holds(offset))
+  } by {
+    ends_count_holders(views, offset)
+    prove lows.count(low => low <= offset)
+      == known.map(range => range.low).count(low => low <= offset)
+    prove highs.count(high => high < offset)
+      == known.map(range => range.high).count(high => high < offset)
+  }
+
+  offsets.filter(offset => is_majority(holding(lows, highs, offset), views.size))
+}
+
+// How many ranges hold `offset`, given their ends in order: those that have begun, less those that
+// have ended.
+fn holding(lows: [Offset], highs: [Offset], offset: Offset) -> Int {
+  proved require lows.is_sorted(), highs.is_sorted()
+
+  claim result == lows.count(low => low <= offset) - highs.count(high => high < offset)
+
+  lows.partition_point(low => low <= offset) - highs.partition_point(high => high < offset)
+}
+
+proof fn ends_count_holders(views: [View], offset: Offset) {
+  claim views.count(view => view.holds(offset))
+    == views.filter_map(view => view.range).map(range => range.low).count(low => low <= offset)
+      - views.filter_map(view => view.range).map(range => range.high).count(high => high < offset)
 }
 
 // A monitor dissents if its range misses the agreed one, or it votes the opposite of the verdict.
