@@ -47,12 +47,12 @@ Nor does `wrong` promise that the clock was outside all the time. The agreed ran
 
 ## What's proved
 - Shifting all four timestamps equally never changes an exchange's range, or whether it's set aside, even across rollover.
-- An exchange that really happened is kept, and its range holds the true offset and is just as wide as the delay. That's for a clock that's under 34 years off, and a round trip of under 68. An exchange that's kept could have happened with any offset in its range.
+- An exchange that really happened is kept, and its range holds the true offset and is just as wide as the delay. That's for a range whose middle is within 68 years of zero, and a round trip of under 68 years. An exchange that's kept could have happened with any offset in its range.
 - A real exchange is found to straddle the rollover exactly when its timestamps lie on both sides. That's for an offset and a round trip of under 34 years each.
 - Each line that isn't blank or a comment is either refused, or added once under its own server and monitor. The report isn't written after a line is refused or a read fails.
 - Ranges are compared with the limit exactly. Combining a monitor's ranges never loses a steady clock's offset. Its vote keeps the three promises above for a clock that moves.
 - Rounding a range to microseconds gives the least range that holds the exact one.
-- No input makes the Stet code overflow or index out of range.
+- No input makes the Stet code overflow or index out of range, short of a file with 2^63 lines.
 
 These are proved all the way from a server's unpacked exchanges to its verdict, agreed range, dissenters and finding. They stop before those are put into words.
 - Each monitor that has an exchange has one vote, and nobody else has. Its range and its vote are made from all of its own possible exchanges, and no others. All that an impossible exchange does to the new verdict is to count its monitor in **Of**.

@@ -50,6 +50,12 @@ pub fn Exchange.straddles_rollover(self) -> Bool {
 }
 
 pub fn Exchange.shifted(self, ticks: u64) -> Exchange {
+  // The claim below would say nothing if this left an exchange as it was.
+  claim result.monitor_sent == reading(@monitor_sent + ticks)
+  claim result.server_received == reading(@server_received + ticks)
+  claim result.server_sent == reading(@server_sent + ticks)
+  claim result.monitor_received == reading(@monitor_received + ticks)
+
   Exchange {
     monitor_sent: @monitor_sent +% ticks,
     server_received: @server_received +% ticks,
@@ -79,7 +85,7 @@ spec fn records(exchange: Exchange, offset: Int, outward: Int, held: Int, homewa
 }
 
 // An exchange that really happened is kept, and its range is exactly what the delays leave open.
-// 2^62 ticks is 34 years.
+// Its middle has to be within 2^63 ticks of zero, which is 68 years.
 pub proof fn real_exchange_is_measured(
   exchange: Exchange,
   offset: Int,
@@ -87,7 +93,8 @@ pub proof fn real_exchange_is_measured(
   held: Int,
   homeward: Int,
 ) {
-  require records(exchange, offset, outward, held, homeward), -(1 << 62) < offset < (1 << 62)
+  require records(exchange, offset, outward, held, homeward)
+  require -(1 << 64) <= (offset - homeward) + (offset + outward) <= (1 << 64) - 2
 
   claim exchange.measure() is :possible(range)
     and range.low == offset - homeward
