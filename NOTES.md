@@ -2,7 +2,11 @@
 
 ## Open questions
 - **May `right` suppose that a clock was steady?** Today it doesn't, so each monitor needs one exchange that's wholly inside the limit. A steady server with only -200 to 60 ms and 50 to 300 ms is undecided, since one that stepped from -150 to 250 gives the same timestamps. Supposing it would clear both.
-- **A majority of which monitors?** Every monitor that has an exchange with the server counts, even if all of its exchanges were set aside. So a lone monitor can't condemn a server because the others' data was bad.
+- **A majority of which monitors?** Every monitor that has an exchange with the server counts, even if all of its exchanges were set aside. So a lone monitor can't condemn a server because the others' data was bad. But two monitors with only impossible exchanges also leave a server undecided that two others call wrong. The alternative is to leave them out of the count.
+- **Should one stray exchange be enough for a monitor's vote?** It is, unless another contradicts it. One of 200 to 450 ms, among many of -125 to 125 ms, counts as Out.
+- **Should a monitor be named if only some of its exchanges miss the agreed range?** Today it's judged by its combined range and its vote. So one that saw -50 ms and then 400 ms isn't named when the rest agree on zero.
+- **Should `Alder` and `alder` be one server?** Today they're two, each judged by only its own monitors. So are two ways of encoding an accent.
+- **Does a clock that's within a network delay of 2^31 s (68 years) off need more care?** It's called wrong, but its ranges fall at both ends of the 136 years. So the agreed range may mean nothing, and a monitor that's right may be named. Rules 2 and 5 stop there. The alternative is to compare ranges round a circle.
 - **What is the allowed range?** SPEC.md gives none. It's 100 ms either way unless the user says otherwise, and its ends are allowed.
 - **What if no majority places a server inside or outside?** It's called undecided, and the old verdict is called unproven, not wrong.
 
@@ -18,7 +22,8 @@
 9. Every dissenter is named, and a printed range holds all of the exact one.
 
 ## Other rules
-- Names are compared exactly, so `Oslo` and `oslo` are two monitors. A name with a control or invisible character is refused, such as a no-break space, a zero-width joiner, or a byte-order mark that isn't at the start of the file.
+- A name with a control or invisible character is refused, such as a no-break space, a zero-width joiner, or a byte-order mark that isn't at the start of the file.
+- A line ends with LF or CR LF. A lone CR doesn't end one, even in a comment.
 - One malformed line stops the run, with no report, since leaving it out could change a majority.
 - A timestamp of zero is the moment of rollover, and not NTP's "unknown". Otherwise rule 1 wouldn't hold.
 - Offsets are only known modulo 136 years, so a range is placed with its middle within 68 years of zero. The limit can be at most 10^12 ms, which is 31 years.
