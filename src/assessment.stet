@@ -191,9 +191,7 @@ pub fn assess(records: [Record], limit: Limit) -> Assessment {
   }
 
   // Evidence that all points one way is never thrown away.
-  claim if most_always_saw(records, limit, :outside) { result.verdict == :wrong } by {
-    one_sided_evidence_votes(records, limit, :outside)
-  }
+  claim if most_always_saw(records, limit, :outside) { result.verdict == :wrong }
 
   claim if most_always_saw(records, limit, :inside) { result.verdict == :right } by {
     one_sided_evidence_votes(records, limit, :inside)
