@@ -140,9 +140,9 @@ fn votes_inside(trips: [Trip], limit: Int) -> Bool {
 }
 
 fn saw_only_both_extremes(trips: [Trip], limit: Int) -> Bool {
-  far = trips.filter(trip => is_outside(monitor_span([trip]), limit))
-  0 < far.count(trip => trip.offset() > 0) < far.size
-    and not trips.any(trip => is_inside(monitor_span([trip]), limit))
+  spans = trips.filter_map(trip => monitor_span([trip]))
+  far = spans.filter(span => is_outside(span, limit))
+  0 < far.count(span => span.low > 0) < far.size and not spans.any(span => is_inside(span, limit))
 }
 
 fn votes_outside(trips: [Trip], limit: Int) -> Bool {

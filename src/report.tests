@@ -80,3 +80,24 @@ test "the rows, notes and totals of a mixed file match the model's" (trips: Trip
 test "a mixed file in which every monitor asks every server matches the model" (seed: u64) {
   expect_model_report(model.full_round(seed))
 }
+
+test "a range that a negative delay moves off the true offset matches the model" {
+  zero = model.Time { steps: 0, nudge: 0 }
+  exact = Trip {
+    server: :birch,
+    monitor: :lima,
+    follows_comment: false,
+    before_rollover: none,
+    is_slow: false,
+    error: zero,
+    outward: zero,
+    held: zero,
+    homeward: zero,
+  }
+
+  tick = model.Time { ..zero, nudge: 1 }
+  expect_model_report([
+    Trip { ..exact, outward: tick, homeward: model.Time { ..zero, nudge: -1 } },
+    Trip { ..exact, is_slow: true, error: tick },
+  ])
+}
