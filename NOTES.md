@@ -1,14 +1,7 @@
 # Notes
 
 ## Open questions
-- **May `right` suppose that a clock was steady?** Today it doesn't, so each monitor needs one exchange that's wholly inside the limit. A steady server with only -200 to 60 ms and 50 to 300 ms is undecided, since one that stepped from -150 to 250 gives the same timestamps. Supposing it would clear both.
-- **A majority of which monitors?** Every monitor that has an exchange with the server counts, even if all of its exchanges were set aside. So a lone monitor can't condemn a server because the others' data was bad. But two monitors with only impossible exchanges also leave a server undecided that two others call wrong. The alternative is to leave them out of the count.
-- **Should one stray exchange be enough for a monitor's vote?** It is, unless another contradicts it. One of 200 to 450 ms, among many of -125 to 125 ms, counts as Out.
 - **Should a monitor be named if only some of its exchanges miss the agreed range?** Today it's judged by its combined range and its vote. So one that saw -50 ms and then 400 ms isn't named when the rest agree on zero.
-- **Should `Alder` and `alder` be one server?** Today they're two, each judged by only its own monitors. So are two ways of encoding an accent.
-- **Does a clock that's within a network delay of 2^31 s (68 years) off need more care?** It's called wrong, but its ranges fall at both ends of the 136 years. So the agreed range may mean nothing, and a monitor that's right may be named. Rules 2 and 5 stop there. The alternative is to compare ranges round a circle.
-- **What is the allowed range?** SPEC.md gives none. It's 100 ms either way unless the user says otherwise, and its ends are allowed.
-- **What if no majority places a server inside or outside?** It's called undecided, and the old verdict is called unproven, not wrong.
 
 ## Rules that must always hold
 1. Shifting all four timestamps equally never changes the calculated offset, even across rollover.
@@ -22,11 +15,18 @@
 9. Every dissenter is named, and a printed range holds all of the exact one.
 
 ## Other rules
+- The limit is 100 ms either way unless the user says otherwise, and its ends are allowed.
+- A server that no majority places inside or outside is undecided, and its old verdict is called unproven, not wrong.
+- `right` doesn't suppose a steady clock. So a steady server with only -200 to 60 ms and 50 to 300 ms is undecided.
+- A monitor whose exchanges were all set aside still counts in Of.
+- One exchange that nothing contradicts can make a vote. One of 200 to 450 ms, among many of -125 to 125 ms, counts as Out.
+- Names are compared byte for byte. So `Alder` and `alder` are two servers, and so are two ways of encoding an accent.
 - A name with a control or invisible character is refused, such as a no-break space, a zero-width joiner, or a byte-order mark that isn't at the start of the file.
 - A line ends with LF or CR LF. A lone CR doesn't end one, even in a comment.
 - One malformed line stops the run, with no report, since leaving it out could change a majority.
 - A timestamp of zero is the moment of rollover, and not NTP's "unknown". Otherwise rule 1 wouldn't hold.
 - Offsets are only known modulo 136 years, so a range is placed with its middle within 68 years of zero. The limit can be at most 10^12 ms, which is 31 years.
+- An offset within a network delay of 2^31 s (68 years) gets no more care. Rules 2 and 5 stop there, and README.md gives that limit.
 - The monitors that call a server wrong needn't agree on whether it's fast or slow, and nor need one monitor's exchanges.
 - A file is taken as one period. If a monitor saw a server inside the limit at one time and outside at another, it counts as neither.
 - The old average covers all of a server's exchanges, including those that are set aside.

@@ -45,6 +45,9 @@ So ranges of -200 to 60 ms and 50 to 300 ms don't count as In, though the part t
 
 Nor does `wrong` promise that the clock was outside all the time. The agreed range may miss offsets that it had, or be just the gap that it jumped, and a sound monitor that asked at another time may be named as a dissenter. Use short periods for clocks that step.
 
+## A clock that's 68 years off
+Timestamps only give an offset modulo 136 years, so the most that can be measured is 2^31 s (68 years) either way. A clock that's within a network delay of that is still called `wrong`, but its ranges can fall at both ends. Then the agreed offset may mean nothing, and an honest monitor may be named as a dissenter.
+
 ## What's proved
 - Shifting all four timestamps equally never changes an exchange's range, or whether it's set aside, even across rollover.
 - An exchange that really happened is kept, and its range holds the true offset and is just as wide as the delay. That's for a range whose middle is within 68 years of zero, and a round trip of under 68 years. An exchange that's kept could have happened with any offset in its range.
