@@ -65,3 +65,89 @@ test "an invisible character can't split a server, and leave one monitor to cond
     expect ran.stderr.starts_with("offset-check: line 2: a name ")
   })
 }
+
+test "a monitor that only once places a right server outside is named" with scenarios {
+  input = """
+    alder oslo eeeb0000.00000000 eeeb0000.04000000 eeeb0000.04000000 eeeb0000.08000000
+    alder lima eeeb0010.00000000 eeeb0010.04000000 eeeb0010.04000000 eeeb0010.08000000
+    alder cork eeeb0020.00000000 eeeb0020.04000000 eeeb0020.04000000 eeeb0020.08000000
+    alder cork eeeb0030.00000000 eeeb0030.70000000 eeeb0030.70000000 eeeb0030.10000000
+
+    """
+  stdout = """
+    Offsets are in ms, and up to 100 either way is allowed.
+
+    Server  Old average  Old           Agreed offset  In  Out  Of  New    Finding
+    alder           101  rejected  -15.625 to 15.625   2    0   3  right  wrongly rejected
+
+    alder: cork dissents at times, and places it outside the limit in 1 of 2 exchanges, first at line 4
+
+    1 server: 0 wrongly accepted, 1 wrongly rejected, 0 accepted without proof, 0 rejected without proof, 0 confirmed.
+
+    """
+  with_tool(() => {
+    expect run_command("", input: input) == CommandResult { stdout }
+  })
+}
+
+test "both kinds of dissent are sorted together, and count no impossible exchange" with scenarios {
+  input = """
+    # birch is fast
+    birch oslo eeeb0010.00000000 eeeb0010.70000000 eeeb0010.70000000 eeeb0010.10000000
+    birch lima eeeb0020.00000000 eeeb0020.70000000 eeeb0020.70000000 eeeb0020.10000000
+    birch pune eeeb0030.00000000 eeeb0030.70000000 eeeb0030.70000000 eeeb0030.10000000
+    birch cork eeeb0040.00000000 eeeb003f.fc000000 eeeb0040.3c000000 eeeb0040.38000000
+    birch cork eeeb0050.00000000 eeeb0050.70000000 eeeb0050.70000000 eeeb0050.10000000
+    birch cork eeeb0060.00000000 eeeb0060.04000000 eeeb0060.04000000 eeeb0060.08000000
+    birch kobe eeeb0070.00000000 eeeb0070.04000000 eeeb0070.04000000 eeeb0070.08000000
+    birch cork eeeb0080.00000000 eeeb0080.80000000 eeeb0080.80000000 eeeb0080.c0000000
+    birch cork eeeb0090.00000000 eeeb0090.04000000 eeeb0090.04000000 eeeb0090.08000000
+
+    """
+  stdout = """
+    Offsets are in ms, and up to 100 either way is allowed.
+
+    Server  Old average  Old            Agreed offset  In  Out  Of  New    Finding
+    birch           194  rejected  375.000 to 437.500   1    3   5  wrong  confirmed
+
+    birch: cork dissents at times, and places it inside the limit in 2 of 4 exchanges, first at line 7
+    birch: kobe dissents, and places it at -15.625 to 15.625
+    birch: line 5, from cork, is set aside: the server held the request for longer than the round trip
+
+    1 server: 0 wrongly accepted, 0 wrongly rejected, 0 accepted without proof, 0 rejected without proof, 1 confirmed.
+
+    """
+  with_tool(() => {
+    expect run_command("", input: input) == CommandResult { stdout }
+  })
+}
+
+test "dissent at times starts one tick past the limit, and needs a verdict" with scenarios {
+  input = """
+    cedar oslo eeeb0000.00000000 eeeb0000.04000000 eeeb0000.04000000 eeeb0000.08000000
+    cedar lima eeeb0010.00000000 eeeb0010.04000000 eeeb0010.04000000 eeeb0010.08000000
+    cedar lima eeeb0020.00000000 eeeb0020.40000000 eeeb0020.40000000 eeeb0020.20000000
+    cedar cork eeeb0030.00000000 eeeb0030.04000000 eeeb0030.04000000 eeeb0030.08000000
+    cedar cork eeeb0040.00000000 eeeb003f.dfffffff eeeb003f.dfffffff eeeb0040.1fffffff
+    cedar cork eeeb0050.00000000 eeeb0050.40000000 eeeb0050.40000000 eeeb0050.1fffffff
+    elm oslo eeeb0060.00000000 eeeb0060.04000000 eeeb0060.04000000 eeeb0060.08000000
+    elm cork eeeb0070.00000000 eeeb0070.04000000 eeeb0070.04000000 eeeb0070.08000000
+    elm cork eeeb0080.00000000 eeeb0080.70000000 eeeb0080.70000000 eeeb0080.10000000
+
+    """
+  stdout = """
+    Offsets are in ms, and up to 125 either way is allowed.
+
+    Server  Old average  Old            Agreed offset  In  Out  Of  New        Finding
+    cedar            31  accepted  -15.625 to 125.000   2    0   3  right      confirmed
+    elm             135  rejected    15.625 to 15.625   1    0   2  undecided  rejected without proof
+
+    cedar: cork dissents at times, and places it outside the limit in 2 of 3 exchanges, first at line 5
+
+    2 servers: 0 wrongly accepted, 0 wrongly rejected, 0 accepted without proof, 1 rejected without proof, 1 confirmed.
+
+    """
+  with_tool(() => {
+    expect run_command("--limit-ms 125", input: input) == CommandResult { stdout }
+  })
+}
