@@ -151,6 +151,12 @@ spec fn most_always_saw(records: [Record], limit: Limit, side: Placement) -> Boo
     > monitors(records).size
 }
 
+// The monitor made a possible exchange that's wholly on the other side of the limit.
+spec fn contradicts(records: [Record], monitor: Text, limit: Limit, verdict: Verdict) -> Bool {
+  (verdict == :right and saw_it_outside(records, monitor, limit))
+    or (verdict == :wrong and saw_it_inside(records, monitor, limit))
+}
+
 pub fn assess(records: [Record], limit: Limit) -> Assessment {
   require records.size > 0
 
@@ -203,6 +209,13 @@ pub fn assess(records: [Record], limit: Limit) -> Assessment {
     }
   } by {
     one_sided_evidence_votes(records, limit, :outside)
+  }
+
+  // A monitor that contradicts the verdict is named once, whatever its other exchanges show.
+  claim every monitor: Text {
+    if contradicts(records, monitor, limit, result.verdict) {
+      result.dissenters.count(named => named.monitor == monitor) == 1
+    }
   }
 
   // While most monitors are sound, no exchanges that the others send can do harm.
