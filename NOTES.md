@@ -1,18 +1,19 @@
 # Notes
 
 ## Open questions
-- **Should a monitor be named if only some of its exchanges miss the agreed range?** Today it's judged by its combined range and its vote. So one that saw -50 ms and then 400 ms isn't named when the rest agree on zero.
+None.
 
 ## Rules that must always hold
 1. Shifting all four timestamps equally never changes the calculated offset, even across rollover.
 2. An exchange's range holds the server's true offset, however the delay was split between the two directions.
 3. An exchange with impossible timing is set aside, and no other is.
 4. A server is called wrong only when a majority of monitors place it wholly outside the allowed range. Each monitor has one vote.
-5. While most monitors are right about a server, the agreed range holds its true offset, and no monitor that's right is named as a dissenter.
+5. While most monitors are sound about a steady clock, the agreed range holds its true offset, and no sound monitor is named as either kind of dissenter.
 6. The old verdict is called wrong only when a majority of monitors show the opposite.
 7. However a clock moves, a monitor never votes against one of its own exchanges that's wholly inside or wholly outside the limit. If all of them are inside, or all outside, it votes that way.
 8. A server is called right only when a majority of monitors each made an exchange that's wholly inside the limit.
 9. Every dissenter is named, and a printed range holds all of the exact one.
+10. Every monitor with an exchange that wholly contradicts a server's verdict is named, once.
 
 ## Other rules
 - The limit is 100 ms either way unless the user says otherwise, and its ends are allowed.

@@ -32,6 +32,9 @@ The exit code is 0 whatever the verdicts, 1 for a malformed line, 2 for a bad op
 - **In** counts the monitors that have an exchange wholly inside the allowed range, and none wholly outside it. **Out** counts those whose range is wholly outside, or that have an exchange wholly outside on each side and none wholly inside. **Of** counts them all. More than half make a server `right` or `wrong`. Otherwise it's `undecided`, and the old verdict is "without proof".
 - **The agreed offset** spans every offset that more than half of the monitors allow. It's positive if the server is ahead.
 - **A monitor dissents** if its range misses the agreed one, or it counts as In for a `wrong` server, or as Out for a `right` one.
+- **Any other monitor dissents at times** if it has an exchange wholly outside the allowed range for a `right` server, or wholly inside for a `wrong` one. It needn't be broken: it may just have caught a fault that the others missed. Its note counts those exchanges, out of all that it has with that server that aren't set aside:
+
+      alder: cork dissents at times, and places it outside the limit in 1 of 2 exchanges, first at line 4
 
 The old module is in legacy/, with its mistakes marked.
 
@@ -60,9 +63,10 @@ Timestamps only give an offset modulo 136 years, so the most that can be measure
 These are proved all the way from a server's unpacked exchanges to its verdict, agreed range, dissenters and finding. They stop before those are put into words.
 - Each monitor that has an exchange has one vote, and nobody else has. Its range and its vote are made from all of its own possible exchanges, and no others. All that an impossible exchange does to the new verdict is to count its monitor in **Of**.
 - A server is called wrong exactly when more than half of its monitors count as Out, and then more than half made an exchange whose own range is wholly outside. It's called right exactly when more than half count as In, and then more than half made an exchange whose own range is wholly inside.
-- The agreed range runs from the lowest offset that a majority allow to the highest. Every dissenter is named, and nobody else.
+- The agreed range runs from the lowest offset that a majority allow to the highest. Every dissenter is named, as the right kind, and nobody else.
+- A monitor with an exchange that wholly contradicts the verdict is named exactly once. If it dissents at times, its two counts and its first line come from its own possible exchanges, and no others.
 - The old verdict is the C module's answer for all of the server's exchanges, with the same limit. It's called mistaken exactly when it's the opposite of the new one, and "without proof" exactly when that's undecided.
-- Call a monitor sound if it has a possible exchange, and each of those holds a steady clock's true offset. While most are sound, the rest can't bring about a false verdict, move the agreed range off that offset, or have a sound one named as a dissenter.
+- Call a monitor sound if it has a possible exchange, and each of those holds a steady clock's true offset. While most are sound, the rest can't bring about a false verdict, move the agreed range off that offset, or have a sound one named as either kind of dissenter.
 
 ## What's only tested
 - The C module, turning hex into timestamps, and that a line is refused only if it's malformed.

@@ -4,7 +4,7 @@ part proofs/assessment
 import ./archive { Record }
 import ./legacy { Legacy, OldVerdict }
 import ./ranges { Limit, Offset, Placement, Range }
-import ./votes { Verdict, View }
+import ./votes { Dissenter, Sighting, Verdict, View }
 
 pub table Finding     | label: Str {
   wrongly_accepted    | "wrongly accepted"
@@ -28,7 +28,7 @@ pub data Assessment {
   views: List<View>,
   agreed: Range?,
   verdict: Verdict,
-  dissenters: List<View>,
+  dissenters: List<Dissenter>,
   finding: Finding,
 }
 
@@ -38,6 +38,18 @@ fn kept_ranges(records: [Record]) -> List<Range> {
     :possible(range) => range
     :impossible(_) => none
   })
+}
+
+fn sighting(record: Record, limit: Limit) -> Sighting? {
+  // The code and its claims both call this, so they would share a slip in it.
+  claim if result is some(seen) { seen.line == record.line }
+  claim match record.exchange.measure() {
+    :possible(range) => result?.side == range.placement(limit)
+    :impossible(_) => result is none
+  }
+
+  :possible(range) = record.exchange.measure() else return none
+  Sighting { line: record.line, side: range.placement(limit) }
 }
 
 // Each monitor that made an exchange, even if all of its exchanges are set aside.
@@ -58,6 +70,11 @@ spec fn evidence(records: [Record], monitor: Text) -> [Range] {
     .filter_map(record => if record.exchange.measure() is :possible(range) { range } else { none })
 }
 
+// The line and side of each of those exchanges, in the order of the file.
+spec fn seen_by(records: [Record], monitor: Text, limit: Limit) -> [Sighting] {
+  records.filter(record => record.monitor == monitor).filter_map(record => sighting(record, limit))
+}
+
 spec fn vote(records: [Record], monitor: Text, limit: Limit) -> Placement {
   own = evidence(records, monitor)
   if ranges.show_outside(own, limit) { return :outside }
@@ -69,12 +86,13 @@ spec fn most_show(records: [Record], limit: Limit, side: Placement) -> Bool {
     > monitors(records).size
 }
 
-// Each monitor has one view, however many exchanges it made, and nobody else has one. Its range and
-// its vote come from all of its own possible exchanges, and from no others.
+// Each monitor has one view, however many exchanges it made, and nobody else has one. Its range,
+// vote and sightings come from all of its own possible exchanges, and from no others.
 spec fn are_views_of(views: [View], records: [Record], limit: Limit) -> Bool {
   is_permutation(views.map(view => view.monitor), monitors(records))
     and views.all(view => ranges.is_combination(view.range, evidence(records, view.monitor)))
     and views.all(view => view.vote == vote(records, view.monitor, limit))
+    and views.all(view => view.sightings == seen_by(records, view.monitor, limit))
 }
 
 fn monitor_views(records: [Record], limit: Limit) -> List<View> {
@@ -88,7 +106,12 @@ fn monitor_views(records: [Record], limit: Limit) -> List<View> {
 
   views = records.group_by(record => record.monitor).map((monitor, own) => {
     kept = kept_ranges(own)
-    View { monitor, range: ranges.combined(kept), vote: ranges.vote(kept, limit) }
+    View {
+      monitor,
+      range: ranges.combined(kept),
+      vote: ranges.vote(kept, limit),
+      sightings: own.filter_map(record => sighting(record, limit)),
+    }
   })
 
   prove every view in views {
@@ -96,6 +119,7 @@ fn monitor_views(records: [Record], limit: Limit) -> List<View> {
   }
 
   prove every view in views { view.vote == vote(records, view.monitor, limit) }
+  prove every view in views { view.sightings == seen_by(records, view.monitor, limit) }
   prove every view in views { records.any(record => record.monitor == view.monitor) }
   proof same_names(views.map(view => view.monitor), monitors(records))
   views
@@ -167,8 +191,7 @@ pub fn assess(records: [Record], limit: Limit) -> Assessment {
   claim (result.verdict == :right) == votes.most_place(result.views, :inside)
 
   claim votes.is_agreed_range(result.agreed, result.views)
-  claim result.dissenters
-    == result.views.filter(view => votes.is_dissenter(view, result.views, result.agreed))
+  claim votes.are_dissenters(result.dissenters, result.views, result.agreed)
 
   // The old verdict is what the old module said of all of the exchanges, with the same limit.
   claim any Legacy.judge(given, given_limit) returned answer {
@@ -205,7 +228,7 @@ pub fn assess(records: [Record], limit: Limit) -> Assessment {
 
   claim every view in result.views {
     if result.verdict == :right and always_saw(records, view.monitor, limit, :outside) {
-      result.dissenters.has(view)
+      result.dissenters.any(named => named.view == view and named.dissent == :overall)
     }
   } by {
     one_sided_evidence_votes(records, limit, :outside)
@@ -214,8 +237,10 @@ pub fn assess(records: [Record], limit: Limit) -> Assessment {
   // A monitor that contradicts the verdict is named once, whatever its other exchanges show.
   claim every monitor: Text {
     if contradicts(records, monitor, limit, result.verdict) {
-      result.dissenters.count(named => named.monitor == monitor) == 1
+      result.dissenters.count(named => named.view.monitor == monitor) == 1
     }
+  } by {
+    contradiction_is_named(result, records, monitor, limit)
   }
 
   // While most monitors are sound, no exchanges that the others send can do harm.
@@ -224,11 +249,12 @@ pub fn assess(records: [Record], limit: Limit) -> Assessment {
       result.verdict
           != (if ranges.is_allowed(truth, limit) { Verdict.wrong } else { Verdict.right })
         and (result.agreed is some(span) and span.low <= truth <= span.high)
-        and result.dissenters.all(named => not is_sound(records, named.monitor, truth))
+        and result.dissenters.all(named => not is_sound(records, named.view.monitor, truth))
     }
   } by {
     sound_views_are_right(result.views, records, limit, truth)
     votes.minority_cannot_mislead(result.views, limit, truth)
+    sound_monitors_are_not_named(result, records, limit, truth)
   }
 
   // The old module gets the impossible exchanges too, since it never set any aside.

@@ -19,7 +19,7 @@ test "a busy monitor can't outvote two quiet ones" {
     + [from("oslo", even_exchange(0, 5)), from("lima", even_exchange(0, 5))]
   assessment = assess(records, 100)
   expect assessment.finding == :wrongly_rejected
-  expect assessment.dissenters.map(view => view.monitor) == ["busy"]
+  expect assessment.dissenters.map(named => named.view.monitor) == ["busy"]
 }
 
 test "an impossible exchange sways only the old verdict" {
@@ -70,7 +70,8 @@ test "a clock whose errors cancel in the old average was wrongly accepted" {
 
 test "a monitor that's far out on both sides dissents" {
   records = [from("oslo", even_exchange(0, 5)), from("lima", even_exchange(0, 5))]
-  expect assess(records + swinging("pune"), 100).dissenters.map(view => view.monitor) == ["pune"]
+  expect assess(records + swinging("pune"), 100).dissenters.map(named => named.view.monitor)
+    == ["pune"]
 }
 
 test "a steady clock that's 68 years off is wrong, though its ranges fall at both ends" {
@@ -159,7 +160,13 @@ test "matches a model that tries every offset" (trips: Trips) {
     misses = views[i].size > 0
       and popular.size > 0
       and views[i].all(offset => offset < popular[0] or offset > popular[popular.size - 1])
-    expect actual.dissenters.any(view => view.monitor == monitor.name)
-      == (misses or (is_right and outside[i]) or (is_wrong and inside[i]))
+    is_overall = misses or (is_right and outside[i]) or (is_wrong and inside[i])
+    seen = trips
+      .filter(trip => trip.monitor == monitor)
+      .map(trip => model_side(model_view([trip]), limit))
+    is_contrary = (is_right and seen.has(:outside)) or (is_wrong and seen.has(:inside))
+    notes = actual.dissenters.filter(named => named.view.monitor == monitor.name)
+    expect notes.size == if is_overall or is_contrary { 1 } else { 0 }
+    expect notes.any(named => named.dissent == :overall) == is_overall
   }
 }

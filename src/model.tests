@@ -27,13 +27,13 @@ pub data Trip {
 
 pub type Trips = List<Trip> where 1 <= it.size <= 30
 
-// A file in which each monitor asks each server once, in a random order. Generated Trips are too
-// thin for a server to have several dissenters.
-pub fn full_round(seed: u64) -> List<Trip> {
+// A file in which each monitor asks each server `rounds` times, in a random order. Generated Trips
+// are too thin for a server to have several dissenters.
+pub fn full_rounds(seed: u64, rounds: Size) -> List<Trip> {
   var rng = random.new(seed), trips = List<Trip>()
   for server in Server.all {
     usual = draw_time(edit rng, 6)
-    for monitor in Monitor.all {
+    for monitor in Monitor.all.repeat(rounds) {
       trips.push(Trip {
         server,
         monitor,
@@ -166,8 +166,37 @@ fn finding(was_accepted: Bool, verdict: Str) -> Text {
   if was_accepted == (verdict == "right") { "confirmed" } else { "wrongly {was}" }
 }
 
+fn line_number(file: [Trip], at: Size) -> Int {
+  file[..at + 1].sum(trip => if trip.follows_comment { 3 } else { 1 })
+}
+
+// What's said of a monitor's exchanges that contradict the verdict, if any do.
+fn contrary_text(
+  file: [Trip],
+  server: Server,
+  monitor: Monitor,
+  verdict: Str,
+  limit: Int,
+) -> Text? {
+  var kept = 0, lines = List<Int>()
+  for at, trip in file {
+    if trip.server != server or trip.monitor != monitor { continue }
+    span = monitor_span([trip]) else continue
+    kept += 1
+    if (verdict == "right" and is_outside(span, limit))
+        or (verdict == "wrong" and is_inside(span, limit)) {
+      lines.push(line_number(file, at))
+    }
+  }
+
+  first = try lines.min()
+  side = if verdict == "right" { "outside" } else { "inside" }
+  "places it {side} the limit in {lines.size} of {kept} exchanges, first at line {first}"
+}
+
 // One server's row, and its notes on dissenters.
-fn judged(server: Server, trips: [Trip], limit: Int) -> (Text, List<Text>) {
+fn judged(server: Server, file: [Trip], limit: Int) -> (Text, List<Text>) {
+  trips = file.filter(trip => trip.server == server)
   monitors = Monitor.all.filter(monitor => trips.any(trip => trip.monitor == monitor))
   made = monitors.map(monitor => trips.filter(trip => trip.monitor == monitor))
   spans = made.map(own => monitor_span(own))
@@ -175,6 +204,7 @@ fn judged(server: Server, trips: [Trip], limit: Int) -> (Text, List<Text>) {
   outside = made.count(own => votes_outside(own, limit))
   is_right = 2 * inside > monitors.size
   is_wrong = 2 * outside > monitors.size
+  verdict = if is_right { "right" } else if is_wrong { "wrong" } else { "undecided" }
   agreed = agreed_span(spans)
 
   var notes = List<Text>()
@@ -187,23 +217,23 @@ fn judged(server: Server, trips: [Trip], limit: Int) -> (Text, List<Text>) {
       var says = "places it at {span_text(own)}"
       if saw_only_both_extremes(made[i], limit) { says = "finds it both too fast and too slow" }
       notes.push("{server.name}: {monitors[i].name} dissents, and {says}")
+    } else if contrary_text(file, server, monitors[i], verdict, limit) is some(says) {
+      notes.push("{server.name}: {monitors[i].name} dissents at times, and {says}")
     }
   }
 
   average = old_average(trips)
   was_accepted = average.abs() <= limit
-  verdict = if is_right { "right" } else if is_wrong { "wrong" } else { "undecided" }
   old_cells = "{average} {if was_accepted { "accepted" } else { "rejected" }}"
   new_cells = "{span_text(agreed)} {inside} {outside} {monitors.size} {verdict}"
   ("{server.name} {old_cells} {new_cells} {finding(was_accepted, verdict)}", notes)
 }
 
 fn line_notes(server: Server, trips: [Trip]) -> List<Text> {
-  var notes = List<Text>(), line = 0
-  for trip in trips {
-    line += if trip.follows_comment { 3 } else { 1 }
+  var notes = List<Text>()
+  for i, trip in trips {
     if trip.server != server { continue }
-    which = "{server.name}: line {line}, from {trip.monitor.name},"
+    which = "{server.name}: line {line_number(trips, i)}, from {trip.monitor.name},"
     if trip.flaw() is some(flaw) {
       notes.push("{which} is set aside: {flaw}")
     } else if 0 < trip.readings().count(at => at < 0) < 4 {
@@ -218,9 +248,8 @@ fn line_notes(server: Server, trips: [Trip]) -> List<Text> {
 pub fn report_lines(trips: [Trip], limit: Int) -> List<Text> {
   var rows = List<Text>(), notes = List<Text>()
   for server in Server.all {
-    own = trips.filter(trip => trip.server == server)
-    if own.is_empty() { continue }
-    (row, dissent) = judged(server, own, limit)
+    if not trips.any(trip => trip.server == server) { continue }
+    (row, dissent) = judged(server, trips, limit)
     rows.push(row)
     notes.append(dissent + line_notes(server, trips))
   }

@@ -3,7 +3,7 @@ import unicode { Align }
 import ./archive { Archive, Record }
 import ./assessment { Assessment, Finding }
 import ./ranges { Limit, Range, ticks_per_second }
-import ./votes { View }
+import ./votes { Dissenter, View }
 
 table Column  | heading: Str    | align: Align {
   server      | "Server"        | :left
@@ -50,9 +50,18 @@ fn cell(column: Column, server: Str, judged: Assessment) -> Text {
 }
 
 fn dissent_notes(judged: Assessment) -> List<Text> {
-  judged.dissenters
-    .sorted_by(view => view.monitor[..])
-    .map(view => "{view.monitor} dissents, and {opinion(view)}")
+  judged.dissenters.sorted_by(named => named.view.monitor[..]).map(dissent_note)
+}
+
+fn dissent_note(named: Dissenter) -> Text {
+  view = named.view
+  match named.dissent {
+    :overall => "{view.monitor} dissents, and {opinion(view)}"
+    :at_times(first, count) => {
+      when = "in {count} of {view.sightings.size} exchanges, first at line {first.line}"
+      "{view.monitor} dissents at times, and places it {first.side.name} the limit {when}"
+    }
+  }
 }
 
 fn opinion(view: View) -> Text {

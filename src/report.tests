@@ -78,7 +78,7 @@ test "the rows, notes and totals of a mixed file match the model's" (trips: Trip
 }
 
 test "a mixed file in which every monitor asks every server matches the model" (seed: u64) {
-  expect_model_report(model.full_round(seed))
+  expect_model_report(model.full_rounds(seed, each(1, 3)))
 }
 
 test "a range that a negative delay moves off the true offset matches the model" {

@@ -1,10 +1,18 @@
 // What the monitors of one server say together.
 import ./ranges { Limit, Offset, Placement, Range, is_allowed }
 
+// Where one exchange that isn't set aside places the server, by its own range.
+pub data Sighting { line: Int, side: Placement }
+
 // Where one monitor places the server. It has no range if all of its exchanges were set aside.
-pub data View { monitor: Text, range: Range?, vote: Placement }
+pub data View { monitor: Text, range: Range?, vote: Placement, sightings: List<Sighting> }
 
 pub type Verdict = right | wrong | undecided
+
+// Dissent at times has the first sighting that contradicts the verdict, and how many do.
+pub type Dissent = overall | at_times(first: Sighting, count: Int)
+
+pub data Dissenter { view: View, dissent: Dissent }
 
 pub fn View.holds(self, offset: Offset) -> Bool {
   // The code and its claims both call this, so they would share a slip in it.
@@ -150,17 +158,22 @@ proof fn ends_count_holders(views: [View], offset: Offset) {
       - views.filter_map(view => view.range).map(range => range.high).count(high => high < offset)
 }
 
-// A monitor dissents if its range misses the agreed one, or it votes the opposite of the verdict.
-fn View.dissents(self, agreed: Range?, outcome: Verdict) -> Bool {
-  if @range is some(own) and agreed is some(common) and not own.overlaps(common) { return true }
-  match outcome {
-    :right => @vote == :outside
-    :wrong => @vote == :inside
-    :undecided => false
+// A monitor dissents overall if its range misses the agreed one, or it votes the opposite of the
+// verdict. Failing that, it dissents at times if any of its exchanges shows the opposite.
+fn View.dissent(self, agreed: Range?, outcome: Verdict) -> Dissent? {
+  if @range is some(own) and agreed is some(common) and not own.overlaps(common) { return :overall }
+  opposite: Placement = match outcome {
+    :right => :outside
+    :wrong => :inside
+    :undecided => return none
   }
+
+  if @vote == opposite { return :overall }
+  contrary = @sightings.filter(sighting => sighting.side == opposite)
+  :at_times(try contrary.first(), contrary.size)
 }
 
-pub spec fn is_dissenter(view: View, views: [View], agreed: Range?) -> Bool {
+spec fn dissents_overall(view: View, views: [View], agreed: Range?) -> Bool {
   (view.range is some(own)
       and agreed is some(span)
       and (own.high < span.low or own.low > span.high))
@@ -168,16 +181,34 @@ pub spec fn is_dissenter(view: View, views: [View], agreed: Range?) -> Bool {
     or (view.vote == :inside and most_place(views, :outside))
 }
 
-pub fn dissenters(views: [View]) -> List<View> {
-  // Each dissenter is named once, and nobody else is.
-  claim if agreed_range(views) returns span {
-    result == views.filter(view => is_dissenter(view, views, span))
-  }
+pub spec fn contrary_sightings(view: View, views: [View]) -> [Sighting] {
+  if most_place(views, :outside) { return view.sightings.filter(each => each.side == :inside) }
+  if most_place(views, :inside) { view.sightings.filter(each => each.side == :outside) } else { [] }
+}
 
-  // While most monitors are right, none of those is named.
+// The monitor's dissent is of the right kind, and has the right numbers.
+spec fn is_well_described(named: Dissenter, views: [View], agreed: Range?) -> Bool {
+  contrary = contrary_sightings(named.view, views)
+  if dissents_overall(named.view, views, agreed) { return named.dissent == :overall }
+  named.dissent is :at_times(first, count) and contrary.first() == first and contrary.size == count
+}
+
+// Each dissenter of either kind is named once, and nobody else is.
+pub spec fn are_dissenters(named: [Dissenter], views: [View], agreed: Range?) -> Bool {
+  named.map(each => each.view) == views.filter(view => {
+    dissents_overall(view, views, agreed) or contrary_sightings(view, views).size > 0
+  }) and named.all(each => is_well_described(each, views, agreed))
+}
+
+pub fn dissenters(views: [View]) -> List<Dissenter> {
+  claim if agreed_range(views) returns span { are_dissenters(result, views, span) }
+
+  // While most monitors are right, none of those dissents overall.
   claim every truth: Offset, limit: Limit {
     if most_are_right(views, truth, limit) {
-      every named in result { not is_right(named, truth, limit) }
+      every named in result {
+        if named.dissent == :overall { not is_right(named.view, truth, limit) }
+      }
     }
   } by {
     minority_cannot_mislead(views, limit, truth)
@@ -185,5 +216,17 @@ pub fn dissenters(views: [View]) -> List<View> {
 
   agreed = agreed_range(views)
   outcome = verdict(views)
-  views.filter(view => view.dissents(agreed, outcome))
+  prove every view in views {
+    (view.dissent(agreed, outcome) is not none)
+      == (dissents_overall(view, views, agreed) or contrary_sightings(view, views).size > 0)
+  }
+
+  prove every view in views {
+    if view.dissent(agreed, outcome) is some(dissent) {
+      is_well_described(Dissenter { view, dissent }, views, agreed)
+    }
+  }
+
+  views.filter_map(view => view.dissent(agreed, outcome)
+    .map(dissent => Dissenter { view, dissent }))
 }

@@ -7,14 +7,21 @@ fn seconds(low: Int, high: Int) -> Range {
 
 // Monitors named a, b, c and so on, with these ranges.
 fn panel(ends: [(Int, Int)]) -> List<View> {
-  List.filled_by(ends.size, i => View {
-    monitor: "{Char(u8(Int('a') + i))}",
-    range: seconds(ends[i].0, ends[i].1),
-    vote: seconds(ends[i].0, ends[i].1).placement(limit_ms),
+  List.filled_by(ends.size, i => {
+    range = seconds(ends[i].0, ends[i].1)
+    side = range.placement(limit_ms)
+    View {
+      monitor: "{Char(u8(Int('a') + i))}",
+      range,
+      vote: side,
+      sightings: [Sighting { line: i + 1, side }],
+    }
   })
 }
 
-fn named(ends: [(Int, Int)]) -> Text { dissenters(panel(ends)).map(view => view.monitor).join(" ") }
+fn named(ends: [(Int, Int)]) -> Text {
+  dissenters(panel(ends)).map(each => each.view.monitor).join(" ")
+}
 
 test "a verdict takes more than half of the monitors" {
   expect verdict(panel([(3, 4), (3, 4), (0, 1)])) == :wrong
@@ -30,7 +37,7 @@ test "monitors needn't agree on which way a server is wrong" {
 }
 
 test "a monitor with no range counts, but doesn't vote or dissent" {
-  views = panel([(3, 4)]) + [View { monitor: "mute", range: none, vote: :unsure }]
+  views = panel([(3, 4)]) + [View { monitor: "mute", range: none, vote: :unsure, sightings: [] }]
   expect verdict(views) == :undecided and agreed_range(views) is none
   expect dissenters(views + panel([(3, 4)])).is_empty()
 }

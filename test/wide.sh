@@ -24,6 +24,13 @@ test "$(grep -c ' dissents, ' report)" = 66667
 run '"tick"' '"oslo"'
 grep -q '  0  *0  *1  undecided ' report
 
+# One server, and a fifth of its monitors have both a good exchange and a fast one. Each monitor
+# with a fast one is named, and those whose range touches the agreed one dissent at times.
+run '"tick"' '"m" (i % 6 == 3 ? i - 1 : i)'
+grep -q '  100000  33334  166667  right ' report
+test "$(grep -c ' dissents' report)" = 66667
+test "$(grep -c ' dissents at times, .* outside the limit in 1 of 2 exchanges' report)" = 8322
+
 # A server for each exchange.
 run '"s" i' '"oslo"'
 tail -n 1 report | grep -q '^200,000 servers: .* 200000 confirmed'

@@ -66,3 +66,73 @@ proof fn one_sided_evidence_votes(records: [Record], limit: Limit, side: Placeme
     if always_saw(records, monitor, limit, side) { vote(records, monitor, limit) == side }
   }
 }
+
+proof fn sightings_follow_exchanges(records: [Record], monitor: Text, limit: Limit) {
+  claim seen_by(records, monitor, limit).any(seen => seen.side == :outside)
+    == saw_it_outside(records, monitor, limit)
+  claim seen_by(records, monitor, limit).any(seen => seen.side == :inside)
+    == saw_it_inside(records, monitor, limit)
+}
+
+proof fn contradiction_is_named(
+  judged: Assessment,
+  records: [Record],
+  monitor: Text,
+  limit: Limit,
+) {
+  require are_views_of(judged.views, records, limit)
+  require votes.are_dissenters(judged.dissenters, judged.views, judged.agreed)
+  require judged.verdict == votes.verdict(judged.views)
+  require contradicts(records, monitor, limit, judged.verdict)
+
+  claim judged.dissenters.count(named => named.view.monitor == monitor) == 1
+
+  sightings_follow_exchanges(records, monitor, limit)
+  prove every view in judged.views {
+    if view.monitor == monitor { votes.contrary_sightings(view, judged.views).size > 0 }
+  }
+
+  prove monitors(records).count(name => name == monitor) == 1
+  prove judged.views.map(view => view.monitor).count(name => name == monitor) == 1
+  prove judged.views.count(view => view.monitor == monitor) == 1
+  prove judged.dissenters.map(named => named.view).count(view => view.monitor == monitor) == 1
+}
+
+proof fn sound_sightings(records: [Record], monitor: Text, limit: Limit, truth: Offset) {
+  require is_sound(records, monitor, truth)
+
+  claim every seen in seen_by(records, monitor, limit) {
+    seen.side
+      != (if ranges.is_allowed(truth, limit) { Placement.outside } else { Placement.inside })
+  }
+
+  sightings_follow_exchanges(records, monitor, limit)
+}
+
+proof fn sound_monitors_are_not_named(
+  judged: Assessment,
+  records: [Record],
+  limit: Limit,
+  truth: Offset,
+) {
+  require are_views_of(judged.views, records, limit)
+  require votes.are_dissenters(judged.dissenters, judged.views, judged.agreed)
+  require votes.is_agreed_range(judged.agreed, judged.views)
+  require most_are_sound(records, truth)
+
+  claim judged.dissenters.all(named => not is_sound(records, named.view.monitor, truth))
+
+  sound_views_are_right(judged.views, records, limit, truth)
+  votes.minority_cannot_mislead(judged.views, limit, truth)
+  prove every view in judged.views {
+    if is_sound(records, view.monitor, truth) {
+      votes.contrary_sightings(view, judged.views).size == 0
+    }
+  } by {
+    sound_sightings(records, view.monitor, limit, truth)
+  }
+
+  prove every view in judged.dissenters.map(named => named.view) {
+    not is_sound(records, view.monitor, truth)
+  }
+}
