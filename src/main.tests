@@ -151,3 +151,32 @@ test "dissent at times starts one tick past the limit, and needs a verdict" with
     expect run_command("--limit-ms 125", input: input) == CommandResult { stdout }
   })
 }
+
+const good_stamps = "eeeb0000.00000000 eeeb0000.04000000 eeeb0000.04000000 eeeb0000.08000000"
+
+fn refusal(line: Int, message: Str) -> CommandResult {
+  CommandResult { exit_code: 1, stderr: "offset-check: line {line}: {message}\n" }
+}
+
+test "a comment can't hide the exchanges of a file whose lines end in CR" with scenarios {
+  with_tool(() => {
+    expect run_command("", input: "# oslo's log\ralder oslo {good_stamps}\r")
+      == refusal(1, "a comment goes on after a CR, but lines have to end with LF or CR LF")
+  })
+}
+
+test "a comment may have a CR that only white space follows" with scenarios {
+  input = "# one\r\n# two\r \r\nalder oslo {good_stamps}\r\n# end\r"
+  stdout = """
+    Offsets are in ms, and up to 100 either way is allowed.
+
+    Server  Old average  Old           Agreed offset  In  Out  Of  New    Finding
+    alder             0  accepted  -15.625 to 15.625   1    0   1  right  confirmed
+
+    1 server: 0 wrongly accepted, 0 wrongly rejected, 0 accepted without proof, 0 rejected without proof, 1 confirmed.
+
+    """
+  with_tool(() => {
+    expect run_command("", input: input) == CommandResult { stdout }
+  })
+}
