@@ -19,11 +19,25 @@ pub fn Archive.new() -> Archive { Archive { by_server: Map() } }
 
 spec fn Archive.records_of(self, server: Text) -> [Record] { @by_server.get(server) else [] }
 
-spec fn is_skipped(text: [u8]) -> Bool { text.trim().size == 0 or text.trim()[0] == '#' }
+spec fn is_comment(text: [u8]) -> Bool { text.trim().first() == '#' }
+
+// More than white space follows a CR that follows a `#`. It may be meant as a line of its own.
+spec fn hides_text(text: [u8]) -> Bool {
+  any cr in 0..text.size {
+    text[cr] == '\r'
+      and (any before in 0..cr { text[before] == '#' })
+      and (any after in cr..text.size { not text[after].is_space() })
+  }
+}
+
+spec fn is_skipped(text: [u8]) -> Bool {
+  text.trim().size == 0 or (is_comment(text) and not hides_text(text))
+}
 
 pub fn Archive.add_line(edit self, line: Int, text: [u8]) {
   claim if fails or is_skipped(text) { identical(self, old self) }
   claim if is_skipped(text) { succeeds }
+  claim if is_comment(text) and hides_text(text) { fails }
 
   // Any other line is refused, or added under its own server and monitor. Nothing else changes.
   claim if succeeds and not is_skipped(text) {

@@ -180,3 +180,44 @@ test "a comment may have a CR that only white space follows" with scenarios {
     expect run_command("", input: input) == CommandResult { stdout }
   })
 }
+
+type Content = blank | comment | exchange
+
+table Ending | written: Str {
+  lf         | "\n"
+  cr_lf      | "\r\n"
+  cr         | "\r"
+}
+
+data Line { is_indented: Bool, content: Content, ending: Ending }
+type Lines = List<Line> where it.size <= 8
+
+test "however its lines end, a file is refused or each exchange is reported" (lines: Lines)
+    with scenarios {
+  var input = "", servers = List<Text>()
+  for i, line in lines {
+    if line.is_indented { input.add(" \t") }
+    match line.content {
+      :blank => {}
+      :comment => input.add("# saved")
+      :exchange => {
+        input.add("server{i} oslo {good_stamps}")
+        servers.push("server{i}")
+      }
+    }
+
+    input.add(line.ending.written)
+  }
+
+  with_tool(() => {
+    ran = run_command("", input: input)
+    if ran.exit_code == 0 {
+      expect servers.all(server => ran.stdout.contains("\n{server} "))
+    } else {
+      expect lines.any(line => line.ending == :cr)
+      expect ran.exit_code == 1
+        and ran.stdout == ""
+        and ran.stderr.starts_with("offset-check: line ")
+    }
+  })
+}
