@@ -14,6 +14,7 @@ None.
 8. A server is called right only when a majority of monitors each made an exchange that's wholly inside the limit.
 9. Every dissenter is named, and a printed range holds all of the exact one.
 10. Every monitor with an exchange that wholly contradicts a server's verdict is named, once.
+11. No exchange is left out of a report without a word.
 
 ## Other rules
 - The limit is 100 ms either way unless the user says otherwise, and its ends are allowed.
@@ -23,7 +24,7 @@ None.
 - One exchange that nothing contradicts can make a vote. One of 200 to 450 ms, among many of -125 to 125 ms, counts as Out.
 - Names are compared byte for byte. So `Alder` and `alder` are two servers, and so are two ways of encoding an accent.
 - A name with a control or invisible character is refused, such as a no-break space, a zero-width joiner, or a byte-order mark that isn't at the start of the file.
-- A line ends with LF or CR LF. A lone CR doesn't end one, even in a comment.
+- A line ends with LF or CR LF. A lone CR doesn't end one. White space, in a blank line, between fields or after a comment's CR, means spaces, tabs, form feeds and CRs.
 - One malformed line stops the run, with no report, since leaving it out could change a majority.
 - A timestamp of zero is the moment of rollover, and not NTP's "unknown". Otherwise rule 1 wouldn't hold.
 - Offsets are only known modulo 136 years, so a range is placed with its middle within 68 years of zero. The limit can be at most 10^12 ms, which is 31 years.

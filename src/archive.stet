@@ -13,6 +13,7 @@ pub table Problem   | message: LogLine {
   wrong_field_count | "expected a server, a monitor and four timestamps"
   bad_name          | "a name has to be UTF-8, with no control or invisible characters"
   bad_timestamp     | "a timestamp has to be 8 hex digits, a dot and 8 more"
+  lone_cr           | "a comment goes on after a CR, but lines have to end with LF or CR LF"
 }
 
 pub fn Archive.new() -> Archive { Archive { by_server: Map() } }
@@ -60,7 +61,13 @@ pub fn Archive.add_line(edit self, line: Int, text: [u8]) {
   }
 
   content = text.trim()
-  if content.is_empty() or content.starts_with("#") { return }
+  if content.is_empty() { return }
+  if content.starts_with("#") {
+    // Trimming has removed any CR that comes before the `#`, or has only white space after it.
+    if content.has('\r') { fail Problem.lone_cr }
+    return
+  }
+
   fields = content.words().list()
   if fields.size != 6 { fail Problem.wrong_field_count }
 

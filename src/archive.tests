@@ -16,8 +16,13 @@ test "a line's timestamps are unpacked in order, and filed under its server" {
 
 test "blank lines and comments are skipped" {
   var archive = Archive.new()
-  archive.add_line(1, each("", " \t", "# saved in March", "  #"))
+  archive.add_line(1, each("", " \t", "# saved in March", "  #", "\r # late", "# a\r\r \t\u{c}"))
   expect archive.by_server.is_empty()
+}
+
+test "a comment that goes on after a CR is refused" {
+  var archive = Archive.new()
+  expect archive.add_line(1, each("#\rx", " # a\r# b", "# a\r \r\tb\r", "#\r\u{a0}")) fails :lone_cr
 }
 
 test "a line needs exactly six fields" {
