@@ -221,3 +221,28 @@ test "however its lines end, a file is refused or each exchange is reported" (li
     }
   })
 }
+
+test "a name of over 255 bytes is refused" with scenarios {
+  names = each("{"a".repeat(256)} oslo", "alder {"é".repeat(128)}", "{"a".repeat(100_000)} oslo")
+  with_tool(() => {
+    expect run_command("", input: "alder oslo {good_stamps}\n{names} {good_stamps}\n")
+      == refusal(2, "a name can have at most 255 bytes")
+  })
+}
+
+test "names of 255 bytes are accepted" with scenarios {
+  server = "a".repeat(255)
+  input = "{server} {"m".repeat(255)} {good_stamps}\n"
+  stdout = """
+    Offsets are in ms, and up to 100 either way is allowed.
+
+    {"Server".pad_end(255)}  Old average  Old           Agreed offset  In  Out  Of  New    Finding
+    {server}            0  accepted  -15.625 to 15.625   1    0   1  right  confirmed
+
+    1 server: 0 wrongly accepted, 0 wrongly rejected, 0 accepted without proof, 0 rejected without proof, 1 confirmed.
+
+    """
+  with_tool(() => {
+    expect run_command("", input: input) == CommandResult { stdout }
+  })
+}
