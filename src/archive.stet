@@ -9,6 +9,11 @@ pub data Record { line: Int, monitor: Text, exchange: Exchange }
 pub type Archive { pub readonly by_server: Map<Text, List<Record>> }
   claim every _, records in @by_server { records.size > 0 }
 
+  // The report repeats names, and pads every row to the longest, so a huge one would swamp it.
+  claim every server, records in @by_server {
+    server.size <= 255 and records.all(record => record.monitor.size <= 255)
+  }
+
 pub table Problem   | message: LogLine {
   wrong_field_count | "expected a server, a monitor and four timestamps"
   bad_name          | "a name has to be UTF-8, with no control or invisible characters"
