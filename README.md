@@ -9,7 +9,7 @@ Shows which servers in a time pool were wrongly accepted or rejected by its old 
 Keep the folder `main.foreign` beside the program. It holds the C module, which runs in a sandbox.
 
 ## Input
-Each line has a server, a monitor, and four NTP timestamps in hex: when the monitor sent its request, the server received it, the server replied, and the monitor received that. Blank lines, and lines that begin with `#`, are skipped. Lines have to end with LF or CR LF, so a comment is malformed if a CR after its `#` is followed by anything but white space.
+Each line has a server, a monitor, and four NTP timestamps in hex: when the monitor sent its request, the server received it, the server replied, and the monitor received that. A server's or monitor's name can have at most 255 bytes. Blank lines, and lines that begin with `#`, are skipped. Lines have to end with LF or CR LF, so a comment is malformed if a CR after its `#` is followed by anything but white space.
 
     birch oslo ffffffff.feb851eb 00000000.020c49ba 00000000.020f9096 00000000.049eecbf
 
@@ -56,6 +56,7 @@ Timestamps only give an offset modulo 136 years, so the most that can be measure
 - An exchange that really happened is kept, and its range holds the true offset and is just as wide as the delay. That's for a range whose middle is within 68 years of zero, and a round trip of under 68 years. An exchange that's kept could have happened with any offset in its range.
 - A real exchange is found to straddle the rollover exactly when its timestamps lie on both sides. That's for an offset and a round trip of under 34 years each.
 - Each line that isn't blank or a comment is either refused, or added once under its own server and monitor. A comment is refused exactly when more than white space follows a CR after its `#`. The report isn't written after a line is refused or a read fails.
+- No name of over 255 bytes is accepted.
 - Ranges are compared with the limit exactly. Combining a monitor's ranges never loses a steady clock's offset. Its vote keeps the three promises above for a clock that moves.
 - Rounding a range to microseconds gives the least range that holds the exact one.
 - No input makes the Stet code overflow or index out of range, short of a file with 2^63 lines.

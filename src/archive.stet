@@ -4,6 +4,8 @@ import unicode
 import ./exchanges { Exchange }
 import ./legacy { Legacy }
 
+const max_name_bytes = 255
+
 pub data Record { line: Int, monitor: Text, exchange: Exchange }
 
 pub type Archive { pub readonly by_server: Map<Text, List<Record>> }
@@ -17,6 +19,7 @@ pub type Archive { pub readonly by_server: Map<Text, List<Record>> }
 pub table Problem   | message: LogLine {
   wrong_field_count | "expected a server, a monitor and four timestamps"
   bad_name          | "a name has to be UTF-8, with no control or invisible characters"
+  long_name         | "a name can have at most {max_name_bytes} bytes"
   bad_timestamp     | "a timestamp has to be 8 hex digits, a dot and 8 more"
   lone_cr           | "a comment goes on after a CR, but lines have to end with LF or CR LF"
 }
@@ -76,8 +79,8 @@ pub fn Archive.add_line(edit self, line: Int, text: [u8]) {
   fields = content.words().list()
   if fields.size != 6 { fail Problem.wrong_field_count }
 
-  server = parse_name(fields[0]) else fail Problem.bad_name
-  monitor = parse_name(fields[1]) else fail Problem.bad_name
+  server = parse_name(fields[0])
+  monitor = parse_name(fields[1])
   var packed = List<u8>()
   for field in fields[2..] {
     packed.append(packed_timestamp(field) else fail Problem.bad_timestamp)
@@ -87,9 +90,11 @@ pub fn Archive.add_line(edit self, line: Int, text: [u8]) {
   @by_server.get_or_insert(server, []).push(record)
 }
 
-fn parse_name(field: [u8]) -> Str? {
-  name = try field.utf8()
-  if name.chars.any(c => c.is_unsafe_to_print() or is_invisible(c)) { none } else { name }
+fn parse_name(field: [u8]) -> Str {
+  if field.size > max_name_bytes { fail Problem.long_name }
+  name = field.utf8() else fail Problem.bad_name
+  if name.chars.any(c => c.is_unsafe_to_print() or is_invisible(c)) { fail Problem.bad_name }
+  name
 }
 
 // With one of these, what looks like one server or monitor would be counted as two.
