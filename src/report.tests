@@ -56,6 +56,12 @@ test "a dissenter that saw both sides isn't said to place the server between the
   ]).contains("\ntick: pune dissents, and finds it both too fast and too slow\n")
 }
 
+test "the totals write every number in plain digits" {
+  count = each(2, 999, 1000, 4000)
+  expect totals(List.filled(count, Finding.confirmed))
+    == "{count} servers: 0 wrongly accepted, 0 wrongly rejected, 0 accepted without proof, 0 rejected without proof, {count} confirmed.\n"
+}
+
 test "an empty archive says so" {
   expect report_on(["# nothing yet"]) == "There are no exchanges.\n"
 }

@@ -33,4 +33,4 @@ test "$(grep -c ' dissents at times, .* outside the limit in 1 of 2 exchanges' r
 
 # A server for each exchange.
 run '"s" i' '"oslo"'
-tail -n 1 report | grep -q '^200,000 servers: .* 200000 confirmed'
+tail -n 1 report | grep -q '^200000 servers: .* 200000 confirmed'
