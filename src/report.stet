@@ -86,7 +86,8 @@ fn exchange_notes(records: [Record]) -> List<Text> {
 
 fn totals(findings: [Finding]) -> Text {
   counts = Finding.all.map(kind => "{findings.count(each => each == kind)} {kind.label}")
-  "{findings.size.with_noun("server", "servers")}: {counts.join(", ")}.\n"
+  noun = if findings.size == 1 { "server" } else { "servers" }
+  "{findings.size} {noun}: {counts.join(", ")}.\n"
 }
 
 type Milliseconds = Decimal(3)
