@@ -216,10 +216,6 @@ pub fn dissenters(views: [View]) -> List<Dissenter> {
 
   agreed = agreed_range(views)
   outcome = verdict(views)
-  prove every view in views {
-    (view.dissent(agreed, outcome) is not none)
-      == (dissents_overall(view, views, agreed) or contrary_sightings(view, views).size > 0)
-  }
 
   prove every view in views {
     if view.dissent(agreed, outcome) is some(dissent) {

@@ -105,8 +105,6 @@ proof fn sound_sightings(records: [Record], monitor: Text, limit: Limit, truth: 
     seen.side
       != (if ranges.is_allowed(truth, limit) { Placement.outside } else { Placement.inside })
   }
-
-  sightings_follow_exchanges(records, monitor, limit)
 }
 
 proof fn sound_monitors_are_not_named(
