@@ -1,7 +1,7 @@
 # Notes
 
 ## Open questions
-None.
+- **Should a comment be refused if it ends in four timestamps?** Today it isn't, so that an exchange can be commented out. But if `cat a b` joins a last comment that has no line end to b's first exchange, that's skipped too. So is one that follows a comment after a rarer separator, such as a form feed, U+0085 or U+2028. Rule 11 takes all of those as the comment's text.
 
 ## Rules that must always hold
 1. Shifting all four timestamps equally never changes the calculated offset, even across rollover.

@@ -71,7 +71,7 @@ These are proved all the way from a server's unpacked exchanges to its verdict, 
 
 ## What's only tested
 - The C module, turning hex into timestamps, and that a line is refused only if it's malformed.
-- The options, the exit codes, and that each of a file's lines is passed on with its number.
+- The options, the exit codes, and that each of a file's lines is passed on with its number. Drawn files that mix LF, CR LF and CR have to be refused, or have each exchange reported.
 - The report's text. Its rows, notes and totals are compared with a plain model's (src/model.tests), on drawn files that mix three servers and five monitors, with impossible exchanges, rollovers and ties to the tick. Printed ranges of any size are read back, and have to hold the exact ones. The table's padding is checked only on fixed files.
 
 Three million exchanges, for 5,000 servers with 100 monitors each, took 6 s and 320 MB. One server with 40,000 monitors took 0.13 s.
