@@ -1,20 +1,25 @@
 # Notes
 
 ## Open questions
-- **Should a comment be refused if it ends in four timestamps?** Today it isn't, so that an exchange can be commented out. But if `cat a b` joins a last comment that has no line end to b's first exchange, that's skipped too. So is one that follows a comment after a rarer separator, such as a form feed, U+0085 or U+2028. Rule 11 takes all of those as the comment's text.
+- **Should a period's agreed offset allow for the monitors that are absent from it?** Today it spans what a majority of all the server's monitors allow, as the ticket on periods says, so rule 5 needs most of them to be sound in that period. If sound ones are absent, faulty ones and a sound one with a wide range can make a majority. That can move the agreed offset off the true one, and have another sound monitor named. It can't bring about a false verdict.
 
 ## Rules that must always hold
-1. Shifting all four timestamps equally never changes the calculated offset, even across rollover.
+1. Shifting all four timestamps equally never changes the calculated offset, even across rollover. It can move the exchange to another period.
 2. An exchange's range holds the server's true offset, however the delay was split between the two directions.
 3. An exchange with impossible timing is set aside, and no other is.
 4. A server is called wrong only when a majority of monitors place it wholly outside the allowed range. Each monitor has one vote.
-5. While most monitors are sound about a steady clock, the agreed range holds its true offset, and no sound monitor is named as either kind of dissenter.
+5. While most monitors are sound about a steady clock, the agreed range holds its true offset, and no sound monitor is named as either kind of dissenter. A monitor is only sound in a period in which it has a possible exchange.
 6. The old verdict is called wrong only when a majority of monitors show the opposite.
 7. However a clock moves, a monitor never votes against one of its own exchanges that's wholly inside or wholly outside the limit. If all of them are inside, or all outside, it votes that way.
 8. A server is called right only when a majority of monitors each made an exchange that's wholly inside the limit.
 9. Every dissenter is named, and a printed range holds all of the exact one.
 10. Every monitor with an exchange that wholly contradicts a server's verdict is named, once.
-11. No exchange is left out of a report without a word.
+11. No exchange is left out of a report without a word. A comment's text isn't an exchange.
+12. With periods, each exchange is judged in exactly one, and each judged period is in exactly one of its server's rows.
+13. A row says `wrong` or `right` only if, in every period from its From to its To, more than half of all that server's monitors show it.
+14. A monitor with an exchange that wholly contradicts its period's verdict is named, once for that server.
+
+With periods, rules 4 to 10 hold of each period's exchanges, and a majority is of all the monitors that the server has anywhere in the file.
 
 ## Other rules
 - The limit is 100 ms either way unless the user says otherwise, and its ends are allowed.
@@ -25,12 +30,17 @@
 - Names are compared byte for byte. So `Alder` and `alder` are two servers, and so are two ways of encoding an accent.
 - A name with a control or invisible character is refused, such as a no-break space, a zero-width joiner, or a byte-order mark that isn't at the start of the file.
 - A line ends with LF or CR LF. A lone CR doesn't end one. White space, in a blank line, between fields or after a comment's CR, means spaces, tabs, form feeds and CRs.
+- A comment is skipped even if it ends in four timestamps, so that an exchange can be commented out. That includes one that `cat a b` joins to a last comment with no line end, and one that follows a form feed, U+0085 or U+2028 in a comment.
 - One malformed line stops the run, with no report, since leaving it out could change a majority.
 - A timestamp of zero is the moment of rollover, and not NTP's "unknown". Otherwise rule 1 wouldn't hold.
 - Offsets are only known modulo 136 years, so a range is placed with its middle within 68 years of zero. The limit can be at most 10^12 ms, which is 31 years.
 - An offset within a network delay of 2^31 s (68 years) gets no more care. Rules 2 and 5 stop there, and README.md gives that limit.
 - The monitors that call a server wrong needn't agree on whether it's fast or slow, and nor need one monitor's exchanges.
-- A file is taken as one period. If a monitor saw a server inside the limit at one time and outside at another, it counts as neither.
-- The old average covers all of a server's exchanges, including those that are set aside.
+- Without `--period-minutes`, a file is taken as one period. If a monitor saw a server both inside the limit and outside it in one period, it counts as neither.
+- The old average covers all of a server's exchanges in the period, including those that are set aside.
 - Servers are listed by name. Printed ranges are rounded outward to a microsecond, but verdicts use the exact ones.
 - An exchange that's set aside isn't also listed as straddling the rollover.
+- Periods last from 1 to 44640 minutes, and are counted from 1900 without leap seconds. An exchange, even one that's set aside, is in the period of its first timestamp, read as a time from 1968 to 2104.
+- A server's consecutive periods with the same Old and New make one row, even if it was fast in one and slow in the next. A period in which it has no exchange ends the row, and costs no time or memory.
+- With periods, a dissenter has one note for each server, which counts periods. It doesn't dissent in one from which it's absent.
+- With periods, the totals count servers by the verdicts that they had, and judged periods, not rows, by their findings.
