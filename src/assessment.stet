@@ -26,6 +26,7 @@ table finding(was_accepted: Bool, verdict: Verdict) -> Finding {
 pub data Assessment {
   previous: OldVerdict,
   views: List<View>,
+  voters: Size,  // This counts all of the server's monitors, even those with no view.
   agreed: Range?,
   verdict: Verdict,
   dissenters: List<Dissenter>,
@@ -81,9 +82,8 @@ spec fn vote(records: [Record], monitor: Text, limit: Limit) -> Placement {
   if ranges.show_inside(own, limit) { :inside } else { :unsure }
 }
 
-spec fn most_show(records: [Record], limit: Limit, side: Placement) -> Bool {
-  2 * monitors(records).count(monitor => vote(records, monitor, limit) == side)
-    > monitors(records).size
+spec fn most_show(records: [Record], voters: Size, limit: Limit, side: Placement) -> Bool {
+  2 * monitors(records).count(monitor => vote(records, monitor, limit) == side) > voters
 }
 
 // Each monitor has one view, however many exchanges it made, and nobody else has one. Its range,
@@ -131,14 +131,13 @@ spec fn is_sound(records: [Record], monitor: Text, truth: Offset) -> Bool {
   own.size > 0 and own.all(range => range.low <= truth <= range.high)
 }
 
-spec fn most_are_sound(records: [Record], truth: Offset) -> Bool {
-  2 * monitors(records).count(monitor => is_sound(records, monitor, truth)) > monitors(records).size
+spec fn most_are_sound(records: [Record], voters: Size, truth: Offset) -> Bool {
+  2 * monitors(records).count(monitor => is_sound(records, monitor, truth)) > voters
 }
 
 // More than half of the monitors made a possible exchange whose own range is wholly outside.
-spec fn most_saw_it_outside(records: [Record], limit: Limit) -> Bool {
-  2 * monitors(records).count(monitor => saw_it_outside(records, monitor, limit))
-    > monitors(records).size
+spec fn most_saw_it_outside(records: [Record], voters: Size, limit: Limit) -> Bool {
+  2 * monitors(records).count(monitor => saw_it_outside(records, monitor, limit)) > voters
 }
 
 spec fn saw_it_outside(records: [Record], monitor: Text, limit: Limit) -> Bool {
@@ -150,9 +149,8 @@ spec fn saw_it_outside(records: [Record], monitor: Text, limit: Limit) -> Bool {
 }
 
 // More than half of the monitors made a possible exchange whose own range is wholly inside.
-spec fn most_saw_it_inside(records: [Record], limit: Limit) -> Bool {
-  2 * monitors(records).count(monitor => saw_it_inside(records, monitor, limit))
-    > monitors(records).size
+spec fn most_saw_it_inside(records: [Record], voters: Size, limit: Limit) -> Bool {
+  2 * monitors(records).count(monitor => saw_it_inside(records, monitor, limit)) > voters
 }
 
 spec fn saw_it_inside(records: [Record], monitor: Text, limit: Limit) -> Bool {
@@ -170,9 +168,8 @@ spec fn always_saw(records: [Record], monitor: Text, limit: Limit, side: Placeme
   own.size > 0 and own.all(range => range.placement(limit) == side)
 }
 
-spec fn most_always_saw(records: [Record], limit: Limit, side: Placement) -> Bool {
-  2 * monitors(records).count(monitor => always_saw(records, monitor, limit, side))
-    > monitors(records).size
+spec fn most_always_saw(records: [Record], voters: Size, limit: Limit, side: Placement) -> Bool {
+  2 * monitors(records).count(monitor => always_saw(records, monitor, limit, side)) > voters
 }
 
 // The monitor made a possible exchange that's wholly on the other side of the limit.
@@ -181,17 +178,20 @@ spec fn contradicts(records: [Record], monitor: Text, limit: Limit, verdict: Ver
     or (verdict == :wrong and saw_it_inside(records, monitor, limit))
 }
 
-pub fn assess(records: [Record], limit: Limit) -> Assessment {
+// If these are only some of the server's exchanges, `all_monitors` says how many monitors it has.
+pub fn assess(records: [Record], limit: Limit, all_monitors: Size? = none) -> Assessment {
   require records.size > 0
+  proved require if all_monitors is some(count) { monitors(records).size <= count }
 
+  claim result.voters == (all_monitors else monitors(records).size)
   claim are_views_of(result.views, records, limit)
-  claim (result.verdict == :wrong) == most_show(records, limit, :outside)
-  claim (result.verdict == :right) == most_show(records, limit, :inside)
-  claim (result.verdict == :wrong) == votes.most_place(result.views, :outside)
-  claim (result.verdict == :right) == votes.most_place(result.views, :inside)
+  claim (result.verdict == :wrong) == most_show(records, result.voters, limit, :outside)
+  claim (result.verdict == :right) == most_show(records, result.voters, limit, :inside)
+  claim (result.verdict == :wrong) == votes.most_place(result.views, result.voters, :outside)
+  claim (result.verdict == :right) == votes.most_place(result.views, result.voters, :inside)
 
-  claim votes.is_agreed_range(result.agreed, result.views)
-  claim votes.are_dissenters(result.dissenters, result.views, result.agreed)
+  claim votes.is_agreed_range(result.agreed, result.views, result.voters)
+  claim votes.are_dissenters(result.dissenters, result.views, result.voters, result.agreed)
 
   // The old verdict is what the old module said of all of the exchanges, with the same limit.
   claim any Legacy.judge(given, given_limit) returned answer {
@@ -201,29 +201,29 @@ pub fn assess(records: [Record], limit: Limit) -> Assessment {
   }
 
   claim (result.finding == :wrongly_accepted)
-    == (result.previous.is_accepted and votes.most_place(result.views, :outside))
+    == (result.previous.is_accepted and votes.most_place(result.views, result.voters, :outside))
   claim (result.finding == :wrongly_rejected)
-    == (not result.previous.is_accepted and votes.most_place(result.views, :inside))
+    == (not result.previous.is_accepted and votes.most_place(result.views, result.voters, :inside))
   claim (result.finding == :unproven_acceptance)
     == (result.previous.is_accepted and result.verdict == :undecided)
   claim (result.finding == :unproven_rejection)
     == (not result.previous.is_accepted and result.verdict == :undecided)
 
   // No server is condemned by impossible exchanges, or by the way that ranges are combined.
-  claim if result.verdict == :wrong { most_saw_it_outside(records, limit) } by {
-    outside_votes_have_witnesses(records, limit)
+  claim if result.verdict == :wrong { most_saw_it_outside(records, result.voters, limit) } by {
+    outside_votes_have_witnesses(records, result.voters, limit)
   }
 
   // No server is cleared unless most monitors saw it inside, however its clock moved.
-  claim if result.verdict == :right { most_saw_it_inside(records, limit) } by {
-    inside_votes_have_witnesses(records, limit)
+  claim if result.verdict == :right { most_saw_it_inside(records, result.voters, limit) } by {
+    inside_votes_have_witnesses(records, result.voters, limit)
   }
 
   // Evidence that all points one way is never thrown away.
-  claim if most_always_saw(records, limit, :outside) { result.verdict == :wrong }
+  claim if most_always_saw(records, result.voters, limit, :outside) { result.verdict == :wrong }
 
-  claim if most_always_saw(records, limit, :inside) { result.verdict == :right } by {
-    one_sided_evidence_votes(records, limit, :inside)
+  claim if most_always_saw(records, result.voters, limit, :inside) { result.verdict == :right } by {
+    one_sided_evidence_votes(records, result.voters, limit, :inside)
   }
 
   claim every view in result.views {
@@ -231,7 +231,7 @@ pub fn assess(records: [Record], limit: Limit) -> Assessment {
       result.dissenters.any(named => named.view == view and named.dissent == :overall)
     }
   } by {
-    one_sided_evidence_votes(records, limit, :outside)
+    one_sided_evidence_votes(records, result.voters, limit, :outside)
   }
 
   // A monitor that contradicts the verdict is named once, whatever its other exchanges show.
@@ -245,30 +245,32 @@ pub fn assess(records: [Record], limit: Limit) -> Assessment {
 
   // While most monitors are sound, no exchanges that the others send can do harm.
   claim every truth: Offset {
-    if most_are_sound(records, truth) {
+    if most_are_sound(records, result.voters, truth) {
       result.verdict
           != (if ranges.is_allowed(truth, limit) { Verdict.wrong } else { Verdict.right })
         and (result.agreed is some(span) and span.low <= truth <= span.high)
         and result.dissenters.all(named => not is_sound(records, named.view.monitor, truth))
     }
   } by {
-    sound_views_are_right(result.views, records, limit, truth)
-    votes.minority_cannot_mislead(result.views, limit, truth)
+    sound_views_are_right(result.views, records, result.voters, limit, truth)
+    votes.minority_cannot_mislead(result.views, result.voters, limit, truth)
     sound_monitors_are_not_named(result, records, limit, truth)
   }
 
   // The old module gets the impossible exchanges too, since it never set any aside.
   previous = Legacy.judge(records.map(record => record.exchange), limit)
   views = monitor_views(records, limit)
-  proof votes_follow_exchanges(views, records, limit, :outside)  // This decides `wrong`.
-  proof votes_follow_exchanges(views, records, limit, :inside)   // This decides `right`.
-  verdict = votes.verdict(views)
+  voters = all_monitors else views.size
+  proof votes_follow_exchanges(views, records, voters, limit, :outside)  // This decides `wrong`.
+  proof votes_follow_exchanges(views, records, voters, limit, :inside)   // This decides `right`.
+  verdict = votes.verdict(views, voters)
   Assessment {
     previous,
     views,
-    agreed: votes.agreed_range(views),
+    voters,
+    agreed: votes.agreed_range(views, voters),
     verdict,
-    dissenters: votes.dissenters(views),
+    dissenters: votes.dissenters(views, voters),
     finding: finding(previous.is_accepted, verdict),
   }
 }

@@ -22,6 +22,12 @@ test "a busy monitor can't outvote two quiet ones" {
   expect assessment.dissenters.map(named => named.view.monitor) == ["busy"]
 }
 
+test "a few monitors can't condemn a server while the rest are absent" {
+  records = [from("oslo", even_exchange(900, 5)), from("lima", even_exchange(900, 5))]
+  expect assess(records, 100, all_monitors: 3).verdict == :wrong
+  expect assess(records, 100, all_monitors: 4).verdict == :undecided
+}
+
 test "an impossible exchange sways only the old verdict" {
   impossible = exchange_at(ordinary_day, [0, 0, 9_000_000, 10_000])
   assessment = assess([from("oslo", even_exchange(0, 5)), from("oslo", impossible)], 100)

@@ -1,4 +1,5 @@
-// What the monitors of one server say together.
+// What the monitors of one server say together. A majority is more than half of `voters`, which
+// counts all of its monitors. One that's absent from the period being judged has no view.
 import ./ranges { Limit, Offset, Placement, Range, is_allowed }
 
 // Where one exchange that isn't set aside places the server, by its own range.
@@ -23,14 +24,14 @@ pub fn View.holds(self, offset: Offset) -> Bool {
 
 pub fn tally(views: [View], side: Placement) -> Int { views.count(view => view.vote == side) }
 
-fn is_majority(votes: Int, monitors: Size) -> Bool { votes > monitors / 2 }
+fn is_majority(votes: Int, voters: Size) -> Bool { votes > voters / 2 }
 
-pub spec fn most_place(views: [View], side: Placement) -> Bool {
-  2 * views.count(view => view.vote == side) > views.size
+pub spec fn most_place(views: [View], voters: Size, side: Placement) -> Bool {
+  2 * views.count(view => view.vote == side) > voters
 }
 
-pub spec fn most_hold(views: [View], offset: Offset) -> Bool {
-  2 * views.count(view => view.holds(offset)) > views.size
+pub spec fn most_hold(views: [View], voters: Size, offset: Offset) -> Bool {
+  2 * views.count(view => view.holds(offset)) > voters
 }
 
 // The monitor's range holds the true offset, and it doesn't vote for the other side of the limit.
@@ -39,57 +40,61 @@ pub spec fn is_right(view: View, truth: Offset, limit: Limit) -> Bool {
     and view.vote != (if is_allowed(truth, limit) { Placement.outside } else { Placement.inside })
 }
 
-pub spec fn most_are_right(views: [View], truth: Offset, limit: Limit) -> Bool {
-  2 * views.count(view => is_right(view, truth, limit)) > views.size
+pub spec fn most_are_right(views: [View], voters: Size, truth: Offset, limit: Limit) -> Bool {
+  2 * views.count(view => is_right(view, truth, limit)) > voters
 }
 
-pub fn verdict(views: [View]) -> Verdict {
-  claim (result == :wrong) == most_place(views, :outside)
-  claim (result == :right) == most_place(views, :inside)
+pub fn verdict(views: [View], voters: Size) -> Verdict {
+  require views.size <= voters
 
-  if is_majority(tally(views, :outside), views.size) { return :wrong }
-  if is_majority(tally(views, :inside), views.size) { :right } else { :undecided }
+  claim (result == :wrong) == most_place(views, voters, :outside)
+  claim (result == :right) == most_place(views, voters, :inside)
+
+  if is_majority(tally(views, :outside), voters) { return :wrong }
+  if is_majority(tally(views, :inside), voters) { :right } else { :undecided }
 }
 
 // While most monitors are right, the others can't bring about a false verdict.
-pub proof fn minority_cannot_mislead(views: [View], limit: Limit, truth: Offset) {
-  require most_are_right(views, truth, limit)
+pub proof fn minority_cannot_mislead(views: [View], voters: Size, limit: Limit, truth: Offset) {
+  require views.size <= voters, most_are_right(views, voters, truth, limit)
 
-  claim most_hold(views, truth)
-  claim if is_allowed(truth, limit) { verdict(views) != :wrong }
-  claim if not is_allowed(truth, limit) { verdict(views) != :right }
+  claim most_hold(views, voters, truth)
+  claim if is_allowed(truth, limit) { verdict(views, voters) != :wrong }
+  claim if not is_allowed(truth, limit) { verdict(views, voters) != :right }
 }
 
 // Whether `agreed` runs from the lowest offset that a majority allow to the highest, or is none
 // because there's no such offset.
-pub spec fn is_agreed_range(agreed: Range?, views: [View]) -> Bool {
-  span = agreed else return every offset: Offset { not most_hold(views, offset) }
-  most_hold(views, span.low) and most_hold(views, span.high) and every offset: Offset {
-    if most_hold(views, offset) { span.low <= offset <= span.high }
-  }
+pub spec fn is_agreed_range(agreed: Range?, views: [View], voters: Size) -> Bool {
+  span = agreed else return every offset: Offset { not most_hold(views, voters, offset) }
+  most_hold(views, voters, span.low)
+    and most_hold(views, voters, span.high)
+    and every offset: Offset {
+      if most_hold(views, voters, offset) { span.low <= offset <= span.high }
+    }
 }
 
 // Returns the least range that has every offset on which a majority agree. The part where the most
 // ranges overlap would be narrower, but a few faulty monitors could pull that away from the truth.
-pub fn agreed_range(views: [View]) -> Range? {
+pub fn agreed_range(views: [View], voters: Size) -> Range? {
   claim every offset: Offset {
-    if most_hold(views, offset) { result is some(agreed) and agreed.holds(offset) }
+    if most_hold(views, voters, offset) { result is some(agreed) and agreed.holds(offset) }
   }
 
   claim if result is some(agreed) {
-    most_hold(views, agreed.low) and most_hold(views, agreed.high)
+    most_hold(views, voters, agreed.low) and most_hold(views, voters, agreed.high)
   }
 
   // A majority can only begin or end where some monitor's range does.
   known = views.filter_map(view => view.range)
-  starts = agreed_among(known.map(range => range.low), views)
-  stops = agreed_among(known.map(range => range.high), views)
+  starts = agreed_among(known.map(range => range.low), views, voters)
+  stops = agreed_among(known.map(range => range.high), views, voters)
   prove every offset: Offset {
-    if most_hold(views, offset) {
+    if most_hold(views, voters, offset) {
       starts.has(core(views, offset).low) and stops.has(core(views, offset).high)
     }
   } by {
-    core_is_agreed(views, offset)
+    core_is_agreed(views, voters, offset)
   }
 
   Range { low: try starts.min(), high: try stops.max() }
@@ -116,15 +121,16 @@ spec fn core(views: [View], offset: Offset) -> Range {
   Range { low: max(common.low, range.low), high: min(common.high, range.high) }
 }
 
-proof fn core_is_agreed(views: [View], offset: Offset) {
-  claim if most_hold(views, offset) {
-    most_hold(views, core(views, offset).low) and most_hold(views, core(views, offset).high)
+proof fn core_is_agreed(views: [View], voters: Size, offset: Offset) {
+  claim if most_hold(views, voters, offset) {
+    most_hold(views, voters, core(views, offset).low)
+      and most_hold(views, voters, core(views, offset).high)
   }
 }
 
 // Returns the offsets that a majority allow. Sorting saves asking each monitor about each offset.
-fn agreed_among(offsets: [Offset], views: [View]) -> List<Offset> {
-  claim result == offsets.filter(offset => most_hold(views, offset))
+fn agreed_among(offsets: [Offset], views: [View], voters: Size) -> List<Offset> {
+  claim result == offsets.filter(offset => most_hold(views, voters, offset))
 
   known = views.filter_map(view => view.range)
   lows = known.map(range => range.low).sorted()
@@ -139,7 +145,7 @@ fn agreed_among(offsets: [Offset], views: [View]) -> List<Offset> {
       == known.map(range => range.high).count(high => high < offset)
   }
 
-  offsets.filter(offset => is_majority(holding(lows, highs, offset), views.size))
+  offsets.filter(offset => is_majority(holding(lows, highs, offset), voters))
 }
 
 // How many ranges hold `offset`, given their ends in order: those that have begun, less those that
@@ -173,53 +179,68 @@ fn View.dissent(self, agreed: Range?, outcome: Verdict) -> Dissent? {
   :at_times(try contrary.first(), contrary.size)
 }
 
-spec fn dissents_overall(view: View, views: [View], agreed: Range?) -> Bool {
+spec fn dissents_overall(view: View, views: [View], voters: Size, agreed: Range?) -> Bool {
   (view.range is some(own)
       and agreed is some(span)
       and (own.high < span.low or own.low > span.high))
-    or (view.vote == :outside and most_place(views, :inside))
-    or (view.vote == :inside and most_place(views, :outside))
+    or (view.vote == :outside and most_place(views, voters, :inside))
+    or (view.vote == :inside and most_place(views, voters, :outside))
 }
 
-pub spec fn contrary_sightings(view: View, views: [View]) -> [Sighting] {
-  if most_place(views, :outside) { return view.sightings.filter(each => each.side == :inside) }
-  if most_place(views, :inside) { view.sightings.filter(each => each.side == :outside) } else { [] }
+pub spec fn contrary_sightings(view: View, views: [View], voters: Size) -> [Sighting] {
+  if most_place(views, voters, :outside) {
+    return view.sightings.filter(each => each.side == :inside)
+  }
+
+  if most_place(views, voters, :inside) {
+    view.sightings.filter(each => each.side == :outside)
+  } else {
+    []
+  }
 }
 
 // The monitor's dissent is of the right kind, and has the right numbers.
-spec fn is_well_described(named: Dissenter, views: [View], agreed: Range?) -> Bool {
-  contrary = contrary_sightings(named.view, views)
-  if dissents_overall(named.view, views, agreed) { return named.dissent == :overall }
+spec fn is_well_described(named: Dissenter, views: [View], voters: Size, agreed: Range?) -> Bool {
+  contrary = contrary_sightings(named.view, views, voters)
+  if dissents_overall(named.view, views, voters, agreed) { return named.dissent == :overall }
   named.dissent is :at_times(first, count) and contrary.first() == first and contrary.size == count
 }
 
 // Each dissenter of either kind is named once, and nobody else is.
-pub spec fn are_dissenters(named: [Dissenter], views: [View], agreed: Range?) -> Bool {
+pub spec fn are_dissenters(
+  named: [Dissenter],
+  views: [View],
+  voters: Size,
+  agreed: Range?,
+) -> Bool {
   named.map(each => each.view) == views.filter(view => {
-    dissents_overall(view, views, agreed) or contrary_sightings(view, views).size > 0
-  }) and named.all(each => is_well_described(each, views, agreed))
+    dissents_overall(view, views, voters, agreed)
+      or contrary_sightings(view, views, voters).size > 0
+  }) and named.all(each => is_well_described(each, views, voters, agreed))
 }
 
-pub fn dissenters(views: [View]) -> List<Dissenter> {
-  claim if agreed_range(views) returns span { are_dissenters(result, views, span) }
+pub fn dissenters(views: [View], voters: Size) -> List<Dissenter> {
+  require views.size <= voters
+
+  claim if agreed_range(views, voters) returns span { are_dissenters(result, views, voters, span) }
 
   // While most monitors are right, none of those dissents overall.
   claim every truth: Offset, limit: Limit {
-    if most_are_right(views, truth, limit) {
+    if most_are_right(views, voters, truth, limit) {
       every named in result {
         if named.dissent == :overall { not is_right(named.view, truth, limit) }
       }
     }
   } by {
-    minority_cannot_mislead(views, limit, truth)
+    minority_cannot_mislead(views, voters, limit, truth)
   }
 
-  agreed = agreed_range(views)
-  outcome = verdict(views)
+  agreed = agreed_range(views, voters)
+  outcome = verdict(views, voters)
 
   prove every view in views {
     if view.dissent(agreed, outcome) is some(dissent) {
-      is_well_described(Dissenter { view, dissent }, views, agreed)
+      is_well_described(Dissenter { view, dissent }, views, voters, agreed)
     }
   }
 

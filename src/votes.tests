@@ -20,33 +20,33 @@ fn panel(ends: [(Int, Int)]) -> List<View> {
 }
 
 fn named(ends: [(Int, Int)]) -> Text {
-  dissenters(panel(ends)).map(each => each.view.monitor).join(" ")
+  dissenters(panel(ends), ends.size).map(each => each.view.monitor).join(" ")
 }
 
 test "a verdict takes more than half of the monitors" {
-  expect verdict(panel([(3, 4), (3, 4), (0, 1)])) == :wrong
-  expect verdict(panel([(3, 4), (0, 1), (0, 1)])) == :right
-  expect verdict(panel([(3, 4), (3, 4), (0, 1), (0, 1)])) == :undecided
-  expect verdict(panel([(3, 4), (2, 9), (2, 9)])) == :undecided
-  expect verdict([]) == :undecided
+  expect verdict(panel([(3, 4), (3, 4), (0, 1)]), 3) == :wrong
+  expect verdict(panel([(3, 4), (0, 1), (0, 1)]), 3) == :right
+  expect verdict(panel([(3, 4), (3, 4), (0, 1), (0, 1)]), 4) == :undecided
+  expect verdict(panel([(3, 4), (2, 9), (2, 9)]), 3) == :undecided
+  expect verdict([], 0) == :undecided
 }
 
 test "monitors needn't agree on which way a server is wrong" {
   views = panel([(3, 4), (-4, -3), (0, 1)])
-  expect verdict(views) == :wrong and agreed_range(views) is none
+  expect verdict(views, views.size) == :wrong and agreed_range(views, views.size) is none
 }
 
 test "a monitor with no range counts, but doesn't vote or dissent" {
   views = panel([(3, 4)]) + [View { monitor: "mute", range: none, vote: :unsure, sightings: [] }]
-  expect verdict(views) == :undecided and agreed_range(views) is none
-  expect dissenters(views + panel([(3, 4)])).is_empty()
+  expect verdict(views, views.size) == :undecided and agreed_range(views, views.size) is none
+  expect dissenters(views + panel([(3, 4)]), 3).is_empty()
 }
 
 test "the agreed range has all that a majority allow" {
-  expect agreed_range(panel([(0, 4), (2, 6), (9, 9)])) == seconds(2, 4)
-  expect agreed_range(panel([(0, 2), (2, 6)])) == seconds(2, 2)
-  expect agreed_range(panel([(0, 1), (0, 9), (8, 9)])) == seconds(0, 9)
-  expect agreed_range(panel([(0, 1), (2, 3)])) is none
+  expect agreed_range(panel([(0, 4), (2, 6), (9, 9)]), 3) == seconds(2, 4)
+  expect agreed_range(panel([(0, 2), (2, 6)]), 2) == seconds(2, 2)
+  expect agreed_range(panel([(0, 1), (0, 9), (8, 9)]), 3) == seconds(0, 9)
+  expect agreed_range(panel([(0, 1), (2, 3)]), 2) is none
 }
 
 test "a monitor dissents if it misses the agreed range, even with the same verdict" {
@@ -63,4 +63,13 @@ test "a monitor dissents if it contradicts the verdict, even with no agreed rang
 
 test "two faulty monitors can't have an honest one named" {
   expect named([(0, 1), (0, 9), (0, 9), (8, 9), (8, 9)]) == ""
+}
+
+test "absent monitors count in every majority" {
+  views = panel([(0, 1), (0, 2), (5, 6), (1, 2)])
+  expect verdict(views, 5) == :right and agreed_range(views, 5) == seconds(1, 1)
+  expect dissenters(views, 5).map(each => each.view.monitor) == ["c"]
+
+  expect verdict(views, 6) == :undecided and agreed_range(views, 6) is none
+  expect dissenters(views, 6).is_empty()
 }

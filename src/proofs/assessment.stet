@@ -9,24 +9,38 @@ proof fn same_names(a: [Text], b: [Text]) {
 }
 
 // Counting the views' votes is the same as counting what each monitor's exchanges show.
-proof fn votes_follow_exchanges(views: [View], records: [Record], limit: Limit, side: Placement) {
+proof fn votes_follow_exchanges(
+  views: [View],
+  records: [Record],
+  voters: Size,
+  limit: Limit,
+  side: Placement,
+) {
   require are_views_of(views, records, limit), side != :unsure
 
-  claim votes.most_place(views, side) == most_show(records, limit, side)
+  claim votes.most_place(views, voters, side) == most_show(records, voters, limit, side)
 
   names = views.map(view => view.monitor)
   prove views.count(view => view.vote == side)
     == names.count(monitor => vote(records, monitor, limit) == side)
 }
 
-proof fn sound_views_are_right(views: [View], records: [Record], limit: Limit, truth: Offset) {
+proof fn sound_views_are_right(
+  views: [View],
+  records: [Record],
+  voters: Size,
+  limit: Limit,
+  truth: Offset,
+) {
   require are_views_of(views, records, limit)
 
   claim every view in views {
     if is_sound(records, view.monitor, truth) { votes.is_right(view, truth, limit) }
   }
 
-  claim if most_are_sound(records, truth) { votes.most_are_right(views, truth, limit) }
+  claim if most_are_sound(records, voters, truth) {
+    votes.most_are_right(views, voters, truth, limit)
+  }
 
   names = views.map(view => view.monitor)
   prove every view in views {
@@ -37,30 +51,32 @@ proof fn sound_views_are_right(views: [View], records: [Record], limit: Limit, t
     >= names.count(monitor => is_sound(records, monitor, truth))
 }
 
-proof fn outside_votes_have_witnesses(records: [Record], limit: Limit) {
-  claim if most_show(records, limit, :outside) { most_saw_it_outside(records, limit) }
+proof fn outside_votes_have_witnesses(records: [Record], voters: Size, limit: Limit) {
+  claim if most_show(records, voters, limit, :outside) {
+    most_saw_it_outside(records, voters, limit)
+  }
 
   prove every monitor in monitors(records) {
     if vote(records, monitor, limit) == :outside { saw_it_outside(records, monitor, limit) }
   }
 }
 
-proof fn inside_votes_have_witnesses(records: [Record], limit: Limit) {
-  claim if most_show(records, limit, :inside) { most_saw_it_inside(records, limit) }
+proof fn inside_votes_have_witnesses(records: [Record], voters: Size, limit: Limit) {
+  claim if most_show(records, voters, limit, :inside) { most_saw_it_inside(records, voters, limit) }
 
   prove every monitor in monitors(records) {
     if vote(records, monitor, limit) == :inside { saw_it_inside(records, monitor, limit) }
   }
 }
 
-proof fn one_sided_evidence_votes(records: [Record], limit: Limit, side: Placement) {
+proof fn one_sided_evidence_votes(records: [Record], voters: Size, limit: Limit, side: Placement) {
   require side != :unsure
 
   claim every monitor: Text {
     if always_saw(records, monitor, limit, side) { vote(records, monitor, limit) == side }
   }
 
-  claim if most_always_saw(records, limit, side) { most_show(records, limit, side) }
+  claim if most_always_saw(records, voters, limit, side) { most_show(records, voters, limit, side) }
 
   prove every monitor: Text {
     if always_saw(records, monitor, limit, side) { vote(records, monitor, limit) == side }
@@ -80,16 +96,18 @@ proof fn contradiction_is_named(
   monitor: Text,
   limit: Limit,
 ) {
-  require are_views_of(judged.views, records, limit)
-  require votes.are_dissenters(judged.dissenters, judged.views, judged.agreed)
-  require judged.verdict == votes.verdict(judged.views)
+  require are_views_of(judged.views, records, limit), judged.views.size <= judged.voters
+  require votes.are_dissenters(judged.dissenters, judged.views, judged.voters, judged.agreed)
+  require judged.verdict == votes.verdict(judged.views, judged.voters)
   require contradicts(records, monitor, limit, judged.verdict)
 
   claim judged.dissenters.count(named => named.view.monitor == monitor) == 1
 
   sightings_follow_exchanges(records, monitor, limit)
   prove every view in judged.views {
-    if view.monitor == monitor { votes.contrary_sightings(view, judged.views).size > 0 }
+    if view.monitor == monitor {
+      votes.contrary_sightings(view, judged.views, judged.voters).size > 0
+    }
   }
 
   prove monitors(records).count(name => name == monitor) == 1
@@ -113,18 +131,18 @@ proof fn sound_monitors_are_not_named(
   limit: Limit,
   truth: Offset,
 ) {
-  require are_views_of(judged.views, records, limit)
-  require votes.are_dissenters(judged.dissenters, judged.views, judged.agreed)
-  require votes.is_agreed_range(judged.agreed, judged.views)
-  require most_are_sound(records, truth)
+  require are_views_of(judged.views, records, limit), judged.views.size <= judged.voters
+  require votes.are_dissenters(judged.dissenters, judged.views, judged.voters, judged.agreed)
+  require votes.is_agreed_range(judged.agreed, judged.views, judged.voters)
+  require most_are_sound(records, judged.voters, truth)
 
   claim judged.dissenters.all(named => not is_sound(records, named.view.monitor, truth))
 
-  sound_views_are_right(judged.views, records, limit, truth)
-  votes.minority_cannot_mislead(judged.views, limit, truth)
+  sound_views_are_right(judged.views, records, judged.voters, limit, truth)
+  votes.minority_cannot_mislead(judged.views, judged.voters, limit, truth)
   prove every view in judged.views {
     if is_sound(records, view.monitor, truth) {
-      votes.contrary_sightings(view, judged.views).size == 0
+      votes.contrary_sightings(view, judged.views, judged.voters).size == 0
     }
   } by {
     sound_sightings(records, view.monitor, limit, truth)
