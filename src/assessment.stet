@@ -33,6 +33,29 @@ pub data Assessment {
   finding: Finding,
 }
 
+// What a row of the report shows.
+pub data Summary {
+  previous: OldVerdict,
+  agreed: Range?,
+  inside: Int,
+  outside: Int,
+  voters: Size,
+  verdict: Verdict,
+  finding: Finding,
+}
+
+pub fn Assessment.summary(self) -> Summary {
+  Summary {
+    previous: @previous,
+    agreed: @agreed,
+    inside: votes.tally(@views, :inside),
+    outside: votes.tally(@views, :outside),
+    voters: @voters,
+    verdict: @verdict,
+    finding: @finding,
+  }
+}
+
 // The ranges of the exchanges that aren't set aside.
 fn kept_ranges(records: [Record]) -> List<Range> {
   records.filter_map(record => match record.exchange.measure() {
@@ -62,6 +85,10 @@ spec fn monitors(records: [Record]) -> [Text] {
   last = records.last() else return []
   earlier = monitors(records[..records.size - 1])
   if earlier.has(last.monitor) { earlier } else { earlier + [last.monitor] }
+}
+
+pub fn count_monitors(records: [Record]) -> Size {
+  Set.of(records.map(record => record.monitor)).size
 }
 
 // The ranges of one monitor's possible exchanges.

@@ -1,7 +1,7 @@
 // Words the comparison: a row for each server, then notes, then the totals.
 import unicode { Align }
 import ./archive { Archive, Record }
-import ./assessment { Assessment, Finding }
+import ./assessment { Assessment, Finding, Summary }
 import ./ranges { Limit, Range, ticks_per_second }
 import ./votes { Dissenter, View }
 
@@ -25,7 +25,8 @@ pub fn report(saved: Archive, limit: Limit) -> Text {
   for server in saved.by_server.keys().sorted() {
     records = saved.by_server.get(server) else panic("a map has each of its keys")
     judged = assessment.assess(records, limit)
-    rows.push(Column.all.map(column => cell(column, server, judged)))
+    summary = judged.summary()
+    rows.push(Column.all.map(column => cell(column, server, summary)))
     for note in dissent_notes(judged) + exchange_notes(records) { notes.add("{server}: {note}\n") }
     findings.push(judged.finding)
   }
@@ -35,15 +36,15 @@ pub fn report(saved: Archive, limit: Limit) -> Text {
   [heading, grid, notes, totals(findings)].filter(section => not section.is_empty()).join("\n")
 }
 
-fn cell(column: Column, server: Str, judged: Assessment) -> Text {
+fn cell(column: Column, server: Str, judged: Summary) -> Text {
   match column {
     :server => server
     :old_average => "{judged.previous.average_ms}"
     :old_verdict => if judged.previous.is_accepted { "accepted" } else { "rejected" }
     :agreed => range_text(judged.agreed)
-    :inside => "{votes.tally(judged.views, :inside)}"
-    :outside => "{votes.tally(judged.views, :outside)}"
-    :monitors => "{judged.views.size}"
+    :inside => "{judged.inside}"
+    :outside => "{judged.outside}"
+    :monitors => "{judged.voters}"
     :new_verdict => judged.verdict.name
     :finding => judged.finding.label
   }

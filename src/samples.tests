@@ -1,4 +1,5 @@
 // Builds exchanges for the tests.
+import ./archive { Record }
 import ./exchanges { Exchange, Timestamp }
 
 // A whole second in January 2027, and the moment in February 2036 when the counter rolls over.
@@ -22,4 +23,14 @@ pub fn exchange_at(start: Timestamp, micros: [Int; 4]) -> Exchange {
 pub fn even_exchange(offset_ms: Int, delay_ms: Int) -> Exchange {
   at_server = (offset_ms + delay_ms) * 1000
   exchange_at(ordinary_day, [0, at_server, at_server, 2 * delay_ms * 1000])
+}
+
+// The number of hours from 1900 to 07:00 on that day in January 2027.
+pub const seven_oclock = 0xeeeb_07f0 / 3600
+
+// An exchange at the start of an hour of that day, with a server that's `offset_ms` ahead.
+pub fn asked_at(hour: Int, monitor: Str, offset_ms: Int, delay_ms: Int = 5) -> Record {
+  start = u64((seven_oclock + hour - 7) * 3600) << 32
+  exchange = even_exchange(offset_ms, delay_ms).shifted(start -% ordinary_day)
+  Record { line: 1, monitor, exchange }
 }
