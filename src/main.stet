@@ -1,9 +1,10 @@
-// offset-check [--limit-ms N] [FILE]
+// offset-check [--limit-ms N] [--period-minutes N] [FILE]
 must only panic explicitly
 
 import cli
 import io
 import ./archive { Archive }
+import ./periods { Minutes }
 import ./ranges { Limit }
 import ./report
 
@@ -13,9 +14,12 @@ import ./report
 data Options {
   file: cli.File?,
   limit: Limit = 100,  // allow a clock to be off by N milliseconds either way
+  period: Minutes?,    // judge each period of N minutes by itself
 }
 
-Options is cli.Cli { file as "FILE", limit as "--limit-ms N" }
+Options is cli.Cli {
+  file as "FILE", limit as "--limit-ms N", period as "--period-minutes N"
+}
 
 fn main() -> u8 {
   // There's no report on part of a file, since a line that's left out could change a majority.
@@ -35,7 +39,7 @@ fn main() -> u8 {
     }
   }
 
-  io.write_stdout(report.report(saved, options.limit)) catch e {
+  io.write_stdout(report.report(saved, options.limit, options.period)) catch e {
     return io.report(3, "offset-check: the output is incomplete: {e}")
   }
 

@@ -1,12 +1,14 @@
-// Words the comparison: a row for each server, then notes, then the totals.
+// Words the comparison: each server's rows, then notes, then the totals.
+import time
 import unicode { Align }
 import ./archive { Archive, Record }
 import ./assessment { Assessment, Finding, Summary }
+import ./history { Standing }
+import ./periods { Minutes, Period }
 import ./ranges { Limit, Range, ticks_per_second }
 import ./votes { Dissenter, View }
 
 table Column  | heading: Str    | align: Align {
-  server      | "Server"        | :left
   old_average | "Old average"   | :right
   old_verdict | "Old"           | :left
   agreed      | "Agreed offset" | :right
@@ -17,28 +19,78 @@ table Column  | heading: Str    | align: Align {
   finding     | "Finding"       | :left
 }
 
-pub fn report(saved: Archive, limit: Limit) -> Text {
+// With no length, the whole file is judged as one period.
+pub fn report(saved: Archive, limit: Limit, length: Minutes? = none) -> Text {
   if saved.by_server.is_empty() { return "There are no exchanges.\n" }
 
-  var rows: List<List<Text>> = [Column.all.map(column => copy column.heading)]
-  var notes = "", findings = List<Finding>()
+  var heading = "Offsets are in ms, and up to {limit} either way is allowed.\n"
+  minutes = length else return whole_file(saved, limit).text(heading)
+  heading.add("Each period lasts {minutes} min, and times are UTC.\n")
+  by_period(saved, limit, minutes).text(heading)
+}
+
+// All that follows the report's heading. The first row has the columns' headings.
+type Body { rows: List<List<Text>>, alignments: List<Align>, notes: Text = "", totals: Text = "" }
+
+// The leading columns say what each row is about.
+fn Body.new(leading: [Str]) -> Body {
+  Body {
+    rows: [leading.map(name => copy name) + Column.all.map(column => copy column.heading)],
+    alignments: leading.map(_ => Align.left) + Column.all.map(column => column.align),
+  }
+}
+
+fn Body.add_row(edit self, take leading: List<Text>, judged: Summary) {
+  @rows.push(leading + Column.all.map(column => cell(column, judged)))
+}
+
+fn Body.add_notes(edit self, server: Str, notes: [Text]) {
+  for note in notes { @notes.add("{server}: {note}\n") }
+}
+
+fn Body.text(self, heading: Str) -> Text {
+  grid = unicode.format_table(@rows, @alignments)
+  sections: [Str; 4] = [heading, grid, @notes, @totals]
+  sections.filter(section => not section.is_empty()).join("\n")
+}
+
+fn whole_file(saved: Archive, limit: Limit) -> Body {
+  var body = Body(["Server"]), findings = List<Finding>()
   for server in saved.by_server.keys().sorted() {
     records = saved.by_server.get(server) else panic("a map has each of its keys")
     judged = assessment.assess(records, limit)
-    summary = judged.summary()
-    rows.push(Column.all.map(column => cell(column, server, summary)))
-    for note in dissent_notes(judged) + exchange_notes(records) { notes.add("{server}: {note}\n") }
+    body.add_row([server], judged.summary())
+    body.add_notes(server, dissent_notes(judged) + exchange_notes(records))
     findings.push(judged.finding)
   }
 
-  heading = "Offsets are in ms, and up to {limit} either way is allowed.\n"
-  grid = unicode.format_table(rows, Column.all.map(column => column.align))
-  [heading, grid, notes, totals(findings)].filter(section => not section.is_empty()).join("\n")
+  body.totals = totals(findings, "server")
+  body
 }
 
-fn cell(column: Column, server: Str, judged: Summary) -> Text {
+fn by_period(saved: Archive, limit: Limit, length: Minutes) -> Body {
+  var body = Body(["Server", "From", "To"])
+  var standings = List<Standing>(), findings = List<Finding>()
+  for server in saved.by_server.keys().sorted() {
+    records = saved.by_server.get(server) else panic("a map has each of its keys")
+    judged = periods.judge(records, limit, length)
+    for row in history.rows(judged) {
+      from = time_text(row.first * length)
+      to = time_text((row.last + 1) * length)
+      body.add_row([server, from, to], row.summary)
+    }
+
+    body.add_notes(server, period_notes(judged, length) + exchange_notes(records))
+    standings.push(history.standing(judged))
+    for period in judged { findings.push(period.summary.finding) }
+  }
+
+  body.totals = standing_totals(standings) + totals(findings, "period")
+  body
+}
+
+fn cell(column: Column, judged: Summary) -> Text {
   match column {
-    :server => server
     :old_average => "{judged.previous.average_ms}"
     :old_verdict => if judged.previous.is_accepted { "accepted" } else { "rejected" }
     :agreed => range_text(judged.agreed)
@@ -71,6 +123,13 @@ fn opinion(view: View) -> Text {
   "places it at {range_text(view.range)}"
 }
 
+fn period_notes(judged: [Period], length: Minutes) -> List<Text> {
+  history.dissenters(judged).sorted_by(named => named.monitor[..]).map(named => {
+    first = time_text(named.first * length)
+    "{named.monitor} dissents in {named.dissenting} of {named.present} periods, first at {first}"
+  })
+}
+
 fn exchange_notes(records: [Record]) -> List<Text> {
   var notes = List<Text>()
   for record in records {
@@ -85,10 +144,27 @@ fn exchange_notes(records: [Record]) -> List<Text> {
   notes
 }
 
-fn totals(findings: [Finding]) -> Text {
+fn totals(findings: [Finding], noun: Str) -> Text {
   counts = Finding.all.map(kind => "{findings.count(each => each == kind)} {kind.label}")
-  noun = if findings.size == 1 { "server" } else { "servers" }
-  "{findings.size} {noun}: {counts.join(", ")}.\n"
+  totals_line(findings.size, noun, counts)
+}
+
+fn standing_totals(standings: [Standing]) -> Text {
+  counts = Standing.all.map(kind => "{standings.count(each => each == kind)} {kind.label}")
+  totals_line(standings.size, "server", counts)
+}
+
+fn totals_line(total: Int, noun: Str, counts: [Text]) -> Text {
+  "{total} {noun}{if total == 1 { "" } else { "s" }}: {counts.join(", ")}.\n"
+}
+
+const seconds_from_1900_to_1970 = 2_208_988_800
+
+// Writes a number of minutes since 1900 as a time such as 2027-01-08 07:00.
+fn time_text(minutes: Int) -> Text {
+  moment = Moment.from_seconds(minutes * 60 - seconds_from_1900_to_1970)
+  clock = time.time_of_day(moment)
+  "{time.date(moment)} {clock.hour.zero_pad(2)}:{clock.minute.zero_pad(2)}"
 }
 
 type Milliseconds = Decimal(3)

@@ -58,7 +58,7 @@ test "a dissenter that saw both sides isn't said to place the server between the
 
 test "the totals write every number in plain digits" {
   count = each(2, 999, 1000, 4000)
-  expect totals(List.filled(count, Finding.confirmed))
+  expect totals(List.filled(count, Finding.confirmed), "server")
     == "{count} servers: 0 wrongly accepted, 0 wrongly rejected, 0 accepted without proof, 0 rejected without proof, {count} confirmed.\n"
 }
 
