@@ -12,12 +12,18 @@ pub type Steps = Int where 0 <= it <= 6
 pub type Nudge = Int where -1 <= it <= 1
 pub data Time { steps: Steps, nudge: Nudge }
 
+// A minute on the clock. Number 0 is the first to start after the rollover, which it does 44 s
+// later.
+pub type Minute = Int where -4 <= it <= 3
+
 // A time of minus one tick can make a trip impossible.
 pub data Trip {
   server: Server,
   monitor: Monitor,
   follows_comment: Bool,
-  before_rollover: Time?,  // With none, it starts a day earlier.
+  before_rollover: Time?,  // With none, it starts as `minute` does, give or take `nudge`.
+  minute: Minute = -4,
+  nudge: Nudge = 0,
   is_slow: Bool,
   error: Time,
   outward: Time,
@@ -52,6 +58,21 @@ pub fn full_rounds(seed: u64, rounds: Size) -> List<Trip> {
   trips
 }
 
+// A round in each minute, from which some servers and some of the trips are missing.
+pub fn patchy_rounds(seed: u64) -> List<Trip> {
+  var rng = random.new(seed), trips = List<Trip>()
+  for minute in -4..=3 {
+    missing = rng.below(9)
+    for trip in full_rounds(u64(rng.below(1 << 32)), 1) {
+      if Int(trip.server) == missing or rng.below(6) == 0 { continue }
+      trips.push(Trip { ..trip, minute, nudge: if rng.below(8) == 0 { -1 } else { 0 } })
+    }
+  }
+
+  rng.shuffle(edit trips)
+  trips
+}
+
 fn draw_time(edit rng: random.Rng, most: Steps) -> Time {
   Time { steps: rng.below(most + 1), nudge: rng.below(3) - 1 }
 }
@@ -66,7 +87,7 @@ fn Trip.offset(self) -> Int {
 
 // What the clocks read, in ticks since the rollover.
 fn Trip.readings(self) -> [Int; 4] {
-  start = -(@before_rollover.map(time => time.ticks()) else (86_400 * second))
+  start = @before_rollover.map(time => -time.ticks()) else ((44 + 60 * @minute) * second + @nudge)
   arrived = start + @outward.ticks()
   left = arrived + @held.ticks()
   [start, arrived + @offset(), left + @offset(), left + @homeward.ticks()]
@@ -194,10 +215,29 @@ fn contrary_text(
   "places it {side} the limit in {lines.size} of {kept} exchanges, first at line {first}"
 }
 
-// One server's row, and its notes on dissenters.
-fn judged(server: Server, file: [Trip], limit: Int) -> (Text, List<Text>) {
+data Cells {
+  average: Int,
+  was_accepted: Bool,
+  agreed: Span?,
+  inside: Int,
+  outside: Int,
+  of: Int,
+  verdict: Text,
+}
+
+fn Cells.text(self) -> Text {
+  old_cells = "{@average} {if @was_accepted { "accepted" } else { "rejected" }}"
+  new_cells = "{span_text(@agreed)} {@inside} {@outside} {@of} {@verdict}"
+  "{old_cells} {new_cells} {finding(@was_accepted, @verdict)}"
+}
+
+fn monitors_of(server: Server, file: [Trip]) -> List<Monitor> {
+  Monitor.all.filter(monitor => file.any(trip => trip.server == server and trip.monitor == monitor))
+}
+
+// One server's cells, and its notes on dissenters. Some of the monitors may have made no trip.
+fn judged(server: Server, monitors: [Monitor], file: [Trip], limit: Int) -> (Cells, List<Text>) {
   trips = file.filter(trip => trip.server == server)
-  monitors = Monitor.all.filter(monitor => trips.any(trip => trip.monitor == monitor))
   made = monitors.map(monitor => trips.filter(trip => trip.monitor == monitor))
   spans = made.map(own => monitor_span(own))
   inside = made.count(own => votes_inside(own, limit))
@@ -224,9 +264,7 @@ fn judged(server: Server, file: [Trip], limit: Int) -> (Text, List<Text>) {
 
   average = old_average(trips)
   was_accepted = average.abs() <= limit
-  old_cells = "{average} {if was_accepted { "accepted" } else { "rejected" }}"
-  new_cells = "{span_text(agreed)} {inside} {outside} {monitors.size} {verdict}"
-  ("{server.name} {old_cells} {new_cells} {finding(was_accepted, verdict)}", notes)
+  (Cells { average, was_accepted, agreed, inside, outside, of: monitors.size, verdict }, notes)
 }
 
 fn line_notes(server: Server, trips: [Trip]) -> List<Text> {
@@ -244,24 +282,29 @@ fn line_notes(server: Server, trips: [Trip]) -> List<Text> {
   notes
 }
 
+const finding_labels: List<Text> = [
+  "wrongly accepted",
+  "wrongly rejected",
+  "accepted without proof",
+  "rejected without proof",
+  "confirmed",
+]
+
+fn totals(noun: Str, items: [Text], labels: [Text]) -> Text {
+  counts = labels.map(label => "{items.count(item => item.ends_with(label))} {label}")
+  "{items.size} {noun}{if items.size == 1 { "" } else { "s" }}: {counts.join(", ")}."
+}
+
 // The report's lines, with no padding in the table.
 pub fn report_lines(trips: [Trip], limit: Int) -> List<Text> {
   var rows = List<Text>(), notes = List<Text>()
   for server in Server.all {
     if not trips.any(trip => trip.server == server) { continue }
-    (row, dissent) = judged(server, trips, limit)
-    rows.push(row)
+    (cells, dissent) = judged(server, monitors_of(server, trips), trips, limit)
+    rows.push("{server.name} {cells.text()}")
     notes.append(dissent + line_notes(server, trips))
   }
 
-  labels = [
-    "wrongly accepted",
-    "wrongly rejected",
-    "accepted without proof",
-    "rejected without proof",
-    "confirmed",
-  ]
-  counts = labels.map(label => "{rows.count(row => row.ends_with(label))} {label}")
   var lines: List<Text> = [
     "Offsets are in ms, and up to {limit} either way is allowed.",
     "",
@@ -269,7 +312,114 @@ pub fn report_lines(trips: [Trip], limit: Int) -> List<Text> {
   ]
   lines.append(rows + [""])
   if not notes.is_empty() { lines.append(notes + [""]) }
-  lines + ["{rows.size} server{if rows.size == 1 { "" } else { "s" }}: {counts.join(", ")}."]
+  lines + [totals("server", rows, finding_labels)]
+}
+
+// Times of day are in minutes, on 2036-02-07. The rollover is at 06:28:16.
+const days_since_1900 = 49_710
+const rollover_of_day = ((6 * 60 + 28) * 60 + 16) * second
+
+fn time_text(minute: Int) -> Text {
+  "2036-02-07 {(minute / 60).zero_pad(2)}:{(minute % 60).zero_pad(2)}"
+}
+
+data Period { from: Int, to: Int, trips: List<Trip>, cells: Cells, dissent: List<Text> }
+
+// Tries each minute from 05:00 to 07:00, which is enough for periods of up to an hour.
+fn periods_of(server: Server, file: [Trip], limit: Int, length: Int) -> List<Period> {
+  var periods = List<Period>()
+  for from in 300..420 {
+    if (days_since_1900 * 1440 + from) % length != 0 { continue }
+    to = from + length
+    trips = file.filter(trip => trip.server == server).filter(trip => {
+      from * 60 * second <= rollover_of_day + trip.readings()[0] < to * 60 * second
+    })
+
+    if trips.is_empty() { continue }
+    (cells, dissent) = judged(server, monitors_of(server, file), trips, limit)
+    periods.push(Period { from, to, trips, cells, dissent })
+  }
+
+  periods
+}
+
+fn row_text(server: Server, run: [Period]) -> Text {
+  all = run.map(period => period.cells)
+  spans = all.filter_map(cells => cells.agreed)
+  var cells = Cells {
+    ..all[0],
+    average: all.sorted_by(each => -each.average.abs())[0].average,
+    agreed: none,
+    inside: all.map(each => each.inside).sorted()[0],
+    outside: all.map(each => each.outside).sorted()[0],
+  }
+
+  if spans.size == run.size {
+    ends = spans.flat_map(span => [span.low, span.high]).sorted()
+    cells.agreed = Span { low: ends[0], high: ends[ends.size - 1] }
+  }
+
+  "{server.name} {time_text(run[0].from)} {time_text(run[run.size - 1].to)} {cells.text()}"
+}
+
+fn period_rows(server: Server, periods: [Period]) -> List<Text> {
+  var rows = List<Text>(), start = 0
+  for i, period in periods {
+    if periods.get(i + 1) is some(next)
+        and next.from == period.to
+        and next.cells.was_accepted == period.cells.was_accepted
+        and next.cells.verdict == period.cells.verdict {
+      continue
+    }
+
+    rows.push(row_text(server, periods[start..i + 1]))
+    start = i + 1
+  }
+
+  rows
+}
+
+fn period_note(server: Server, monitor: Monitor, periods: [Period]) -> Text? {
+  who = "{server.name}: {monitor.name} dissents"
+  against = periods.filter(period => period.dissent.any(note => note.starts_with(who)))
+  present = periods.count(period => period.trips.any(trip => trip.monitor == monitor))
+  first = try against.first()
+  "{who} in {against.size} of {present} periods, first at {time_text(first.from)}"
+}
+
+fn standing(periods: [Period]) -> Text {
+  verdicts = periods.map(period => period.cells.verdict).filter(verdict => verdict != "undecided")
+  first = verdicts.first() else return "never decided"
+  if verdicts.all(verdict => verdict == first) { "{first} when decided" } else { "both" }
+}
+
+// The report's lines, with periods of `length` minutes.
+pub fn period_report_lines(trips: [Trip], limit: Int, length: Int) -> List<Text> {
+  var rows = List<Text>(), notes = List<Text>(), standings = List<Text>(), findings = List<Text>()
+  for server in Server.all {
+    if not trips.any(trip => trip.server == server) { continue }
+    periods = periods_of(server, trips, limit, length)
+    rows.append(period_rows(server, periods))
+    notes.append(Monitor.all.filter_map(monitor => period_note(server, monitor, periods)))
+    notes.append(line_notes(server, trips))
+    standings.push(standing(periods))
+    findings.append(periods.map(period => period.cells.text()))
+  }
+
+  var lines: List<Text> = [
+    "Offsets are in ms, and up to {limit} either way is allowed.",
+    "Each period lasts {length} min, and times are UTC.",
+    "",
+    "Server From To Old average Old Agreed offset In Out Of New Finding",
+  ]
+  lines.append(rows + [""])
+  if not notes.is_empty() { lines.append(notes + [""]) }
+  lines + [
+    totals("server", standings, [
+      "right when decided", "wrong when decided", "both", "never decided",
+    ]),
+    totals("period", findings, finding_labels),
+  ]
 }
 
 pub fn unpadded_lines(report: Str) -> List<Text> {

@@ -107,3 +107,27 @@ test "a range that a negative delay moves off the true offset matches the model"
     Trip { ..exact, is_slow: true, error: tick },
   ])
 }
+
+fn expect_model_periods(trips: [Trip]) {
+  var saved = Archive.new()
+  for i, line in model.file_lines(trips) { saved.add_line(i + 1, line) }
+  for (limit, length) in [(31, 1), (125, 1), (100, 2), (125, 3), (0, 7), (125, 60)] {
+    expect model.unpadded_lines(report(saved, limit, length))
+      == model.period_report_lines(trips, limit, length)
+  }
+}
+
+test "the periods of a mixed file match the model's" (trips: Trips) { expect_model_periods(trips) }
+
+test "the periods of a file in which most monitors ask each minute match the model's" (seed: u64) {
+  expect_model_periods(model.patchy_rounds(seed))
+}
+
+test "the longest periods can be reported at both ends of time" {
+  var saved = Archive.new()
+  saved.add_line(1, "tick oslo{" 7fffffff.ffffffff".repeat(4)}")
+  saved.add_line(2, "tick oslo{" 80000000.00000000".repeat(4)}")
+  text = report(saved, 100, 44_640)
+  expect text.lines()[4].starts_with("tick    1967-12-27 00:00  1968-01-27 00:00 ")
+  expect text.lines()[5].starts_with("tick    2104-02-16 00:00  2104-03-18 00:00 ")
+}
