@@ -48,9 +48,11 @@ fn Body.add_notes(edit self, server: Str, notes: [Text]) {
   for note in notes { @notes.add("{server}: {note}\n") }
 }
 
-fn Body.text(self, heading: Str) -> Text {
-  grid = unicode.format_table(@rows, @alignments)
-  sections: [Str; 4] = [heading, grid, @notes, @totals]
+// Taking the body apart frees its rows before the sections are joined.
+fn Body.text(take self, heading: Str) -> Text {
+  Body { rows, alignments, notes, totals: last_lines } = take self
+  grid = unicode.format_table(rows, alignments)
+  sections: [Str; 4] = [heading, grid, notes, last_lines]
   sections.filter(section => not section.is_empty()).join("\n")
 }
 
