@@ -77,7 +77,7 @@ fn sighting(record: Record, limit: Limit) -> Sighting? {
 }
 
 // Each monitor that made an exchange, even if all of its exchanges are set aside.
-spec fn monitors(records: [Record]) -> [Text] {
+pub spec fn monitors(records: [Record]) -> [Text] {
   claim result.all_distinct(monitor => monitor)
   claim every record in records { result.has(record.monitor) }
   claim every monitor in result { records.any(record => record.monitor == monitor) }
@@ -88,7 +88,11 @@ spec fn monitors(records: [Record]) -> [Text] {
 }
 
 pub fn count_monitors(records: [Record]) -> Size {
-  Set.of(records.map(record => record.monitor)).size
+  claim result == monitors(records).size
+
+  names = Set.of(records.map(record => record.monitor))
+  proof same_names(names.keys(), monitors(records))
+  names.size
 }
 
 // The ranges of one monitor's possible exchanges.
@@ -109,7 +113,7 @@ spec fn vote(records: [Record], monitor: Text, limit: Limit) -> Placement {
   if ranges.show_inside(own, limit) { :inside } else { :unsure }
 }
 
-spec fn most_show(records: [Record], voters: Size, limit: Limit, side: Placement) -> Bool {
+pub spec fn most_show(records: [Record], voters: Size, limit: Limit, side: Placement) -> Bool {
   2 * monitors(records).count(monitor => vote(records, monitor, limit) == side) > voters
 }
 
@@ -153,17 +157,17 @@ fn monitor_views(records: [Record], limit: Limit) -> List<View> {
 }
 
 // The monitor has a possible exchange, and each of those holds the true offset.
-spec fn is_sound(records: [Record], monitor: Text, truth: Offset) -> Bool {
+pub spec fn is_sound(records: [Record], monitor: Text, truth: Offset) -> Bool {
   own = evidence(records, monitor)
   own.size > 0 and own.all(range => range.low <= truth <= range.high)
 }
 
-spec fn most_are_sound(records: [Record], voters: Size, truth: Offset) -> Bool {
+pub spec fn most_are_sound(records: [Record], voters: Size, truth: Offset) -> Bool {
   2 * monitors(records).count(monitor => is_sound(records, monitor, truth)) > voters
 }
 
 // More than half of the monitors made a possible exchange whose own range is wholly outside.
-spec fn most_saw_it_outside(records: [Record], voters: Size, limit: Limit) -> Bool {
+pub spec fn most_saw_it_outside(records: [Record], voters: Size, limit: Limit) -> Bool {
   2 * monitors(records).count(monitor => saw_it_outside(records, monitor, limit)) > voters
 }
 
@@ -176,7 +180,7 @@ spec fn saw_it_outside(records: [Record], monitor: Text, limit: Limit) -> Bool {
 }
 
 // More than half of the monitors made a possible exchange whose own range is wholly inside.
-spec fn most_saw_it_inside(records: [Record], voters: Size, limit: Limit) -> Bool {
+pub spec fn most_saw_it_inside(records: [Record], voters: Size, limit: Limit) -> Bool {
   2 * monitors(records).count(monitor => saw_it_inside(records, monitor, limit)) > voters
 }
 
@@ -200,7 +204,7 @@ spec fn most_always_saw(records: [Record], voters: Size, limit: Limit, side: Pla
 }
 
 // The monitor made a possible exchange that's wholly on the other side of the limit.
-spec fn contradicts(records: [Record], monitor: Text, limit: Limit, verdict: Verdict) -> Bool {
+pub spec fn contradicts(records: [Record], monitor: Text, limit: Limit, verdict: Verdict) -> Bool {
   (verdict == :right and saw_it_outside(records, monitor, limit))
     or (verdict == :wrong and saw_it_inside(records, monitor, limit))
 }

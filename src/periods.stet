@@ -1,8 +1,9 @@
 // Splits a server's exchanges into periods, and judges each period by itself.
 import ./archive { Record }
-import ./assessment { Assessment, Summary }
+import ./assessment { Assessment, Summary, monitors }
 import ./exchanges { Exchange }
-import ./ranges { Limit }
+import ./ranges { Limit, Offset }
+import ./votes { Verdict }
 
 // How long each period lasts. The most is 31 days.
 pub type Minutes = Int where 1 <= it <= 44_640
@@ -15,20 +16,93 @@ pub data Visit { monitor: Text, period: Number, dissents: Bool }
 
 pub data Period { number: Number, summary: Summary, visits: List<Visit> }
 
+// The whole seconds since 1900 that the counter shows, if they're from 2^31 to 2^31 + 2^32.
+spec fn second_sent(exchange: Exchange) -> Int {
+  (1 << 31) + (Int(exchange.monitor_sent / (1 << 32)) - (1 << 31)).floor_mod(1 << 32)
+}
+
 // The period of the exchange's first timestamp, which is read as a time from 1968 to 2104.
 pub fn number_of(exchange: Exchange, length: Minutes) -> Number {
+  claim result * (60 * length) <= second_sent(exchange) < (result + 1) * (60 * length)
+
   counter = Int(exchange.monitor_sent >> 32)
   seconds = if counter < 0x8000_0000 { counter + (1 << 32) } else { counter }
   seconds / (60 * length)
 }
 
+pub spec fn records_in(number: Number, records: [Record], length: Minutes) -> [Record] {
+  records.filter(record => number_of(record.exchange, length) == number)
+}
+
+// The verdict is what a majority of `voters` show in these exchanges.
+pub spec fn is_shown(verdict: Verdict, own: [Record], voters: Size, limit: Limit) -> Bool {
+  (verdict == :wrong) == assessment.most_show(own, voters, limit, :outside)
+    and (verdict == :right) == assessment.most_show(own, voters, limit, :inside)
+    and (verdict != :wrong or assessment.most_saw_it_outside(own, voters, limit))
+    and (verdict != :right or assessment.most_saw_it_inside(own, voters, limit))
+}
+
+pub spec fn Period.names(self, monitor: Text) -> Bool {
+  @visits.any(visit => visit.monitor == monitor and visit.dissents)
+}
+
+// The period's verdict and visits come from these exchanges, and from no others.
+pub spec fn Period.is_judged_on(self, own: [Record], limit: Limit) -> Bool {
+  own.size > 0
+    and is_shown(@summary.verdict, own, @summary.voters, limit)
+    and is_permutation(@visits.map(visit => visit.monitor), monitors(own))
+    and @visits.all(visit => visit.period == @number)
+    and (every monitor: Text {
+      if assessment.contradicts(own, monitor, limit, @summary.verdict) { @names(monitor) }
+    })
+}
+
+pub spec fn are_in_order(judged: [Period]) -> Bool {
+  every i in 0..judged.size {
+    every j in 0..i { judged[j].number < judged[i].number }
+  }
+}
+
+// No exchange is left out, and each period is judged on its own, out of all the server's monitors.
+pub spec fn are_periods_of(
+  judged: [Period],
+  records: [Record],
+  limit: Limit,
+  length: Minutes,
+) -> Bool {
+  are_in_order(judged)
+    and (every record in records {
+      judged.any(period => period.number == number_of(record.exchange, length))
+    })
+    and every period in judged {
+      period.is_judged_on(records_in(period.number, records, length), limit)
+        and period.summary.voters == monitors(records).size
+    }
+}
+
 // Judges each period in which a server has an exchange, in order of time.
 pub fn judge(records: [Record], limit: Limit, length: Minutes) -> List<Period> {
+  claim are_periods_of(result, records, limit, length)
+
+  // Each exchange is judged in exactly one period.
+  claim every record in records {
+    result.count(period => period.number == number_of(record.exchange, length)) == 1
+  }
+
   voters = assessment.count_monitors(records)
   by_period = records.group_by(record => number_of(record.exchange, length))
   var judged = List<Period>()
-  for number in by_period.keys().sorted() {
+  numbers = by_period.keys().sorted()
+  for at, number in numbers {
+    invariant judged.map(period => period.number) == numbers[..at]
+    invariant every period in judged {
+      period.is_judged_on(records_in(period.number, records, length), limit)
+        and period.summary.voters == voters
+    }
+
     own = by_period.get(number) else panic("a map has each of its keys")
+    prove identical(own, records_in(number, records, length))
+    proof assessment.part_has_no_more_monitors(own, records)
     judged.push(judge_period(number, own, voters, limit))
   }
 
@@ -37,12 +111,40 @@ pub fn judge(records: [Record], limit: Limit, length: Minutes) -> List<Period> {
 
 fn judge_period(number: Number, own: [Record], voters: Size, limit: Limit) -> Period {
   require own.size > 0
+  proved require monitors(own).size <= voters
+
+  claim result.number == number and result.summary.voters == voters
+  claim result.is_judged_on(own, limit)
+
+  // While most of the server's monitors are sound in a period, the others can do no harm in it.
+  claim every truth: Offset {
+    if assessment.most_are_sound(own, voters, truth) {
+      (result.summary.agreed is some(span) and span.low <= truth <= span.high)
+        and every visit in result.visits {
+          not (visit.dissents and assessment.is_sound(own, visit.monitor, truth))
+        }
+    }
+  }
 
   judged = assessment.assess(own, limit, voters)
-  Period { number, summary: judged.summary(), visits: visits(judged, number) }
+  period = Period { number, summary: judged.summary(), visits: visits(judged, number) }
+  prove every view in judged.dissenters.map(named => named.view) { judged.views.has(view) }
+  prove every named in judged.dissenters { judged.views.has(named.view) }
+  prove every named in judged.dissenters {
+    period.visits.map(visit => visit.monitor).has(named.view.monitor)
+  }
+
+  prove every named in judged.dissenters { period.names(named.view.monitor) }
+  period
 }
 
 fn visits(judged: Assessment, period: Number) -> List<Visit> {
+  claim result.map(visit => visit.monitor) == judged.views.map(view => view.monitor)
+  claim every visit in result {
+    visit.period == period
+      and visit.dissents == judged.dissenters.any(named => named.view.monitor == visit.monitor)
+  }
+
   dissenters = Set.of(judged.dissenters.map(named => named.view.monitor))
   judged.views.map(view => {
     Visit { monitor: view.monitor, period, dissents: dissenters.has(view.monitor) }

@@ -163,8 +163,9 @@ fn totals_line(total: Int, noun: Str, counts: [Text]) -> Text {
 const seconds_from_1900_to_1970 = 2_208_988_800
 
 // Writes a number of minutes since 1900 as a time such as 2027-01-08 07:00.
-fn time_text(minutes: Int) -> Text {
-  moment = Moment.from_seconds(minutes * 60 - seconds_from_1900_to_1970)
+fn time_text(minutes: Size) -> Text {
+  moment = Moment.checked_from_seconds(minutes * 60 - seconds_from_1900_to_1970)
+    else panic("no period ends after 2104")
   clock = time.time_of_day(moment)
   "{time.date(moment)} {clock.hour.zero_pad(2)}:{clock.minute.zero_pad(2)}"
 }

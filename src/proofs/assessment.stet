@@ -152,3 +152,13 @@ proof fn sound_monitors_are_not_named(
     not is_sound(records, view.monitor, truth)
   }
 }
+
+pub proof fn part_has_no_more_monitors(own: [Record], records: [Record]) {
+  require own.all(record => records.has(record))
+
+  claim monitors(own).size <= monitors(records).size
+
+  prove monitors(own).all(name => monitors(records).has(name))
+
+  same_names(monitors(own), monitors(records).filter(name => monitors(own).has(name)))
+}
