@@ -317,3 +317,42 @@ pub proof fn impossible_exchange_is_ignored(
 
   claim evidence(earlier + [bad] + later, monitor) == evidence(earlier + later, monitor)
 }
+
+// While most monitors are sound in the whole file, no part of it shows a false verdict, whichever
+// of them are absent from that part.
+pub proof fn absence_cannot_mislead(
+  own: [Record],
+  records: [Record],
+  voters: Size,
+  limit: Limit,
+  truth: Offset,
+) {
+  require own.all(record => records.has(record))
+  require voters == monitors(records).size, most_are_sound(records, voters, truth)
+
+  claim if ranges.is_allowed(truth, limit) { not most_saw_it_outside(own, voters, limit) }
+  claim if not ranges.is_allowed(truth, limit) { not most_saw_it_inside(own, voters, limit) }
+
+  part_has_no_more_unsound(own, records, truth)
+  prove every monitor in monitors(own) {
+    if is_sound(records, monitor, truth) and ranges.is_allowed(truth, limit) {
+      not saw_it_outside(own, monitor, limit)
+    }
+  }
+
+  prove every monitor in monitors(own) {
+    if is_sound(records, monitor, truth) and not ranges.is_allowed(truth, limit) {
+      not saw_it_inside(own, monitor, limit)
+    }
+  }
+
+  prove if ranges.is_allowed(truth, limit) {
+    monitors(own).count(monitor => saw_it_outside(own, monitor, limit))
+      <= monitors(own).count(name => not is_sound(records, name, truth))
+  }
+
+  prove if not ranges.is_allowed(truth, limit) {
+    monitors(own).count(monitor => saw_it_inside(own, monitor, limit))
+      <= monitors(own).count(name => not is_sound(records, name, truth))
+  }
+}

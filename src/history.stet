@@ -1,16 +1,54 @@
 // Sums up one server's judged periods: its rows, its dissenters and where it counts in the totals.
+import ./archive { Record }
 import ./assessment { Summary }
 import ./legacy { OldVerdict }
-import ./periods { Number, Period }
-import ./ranges { Range }
+import ./periods { Minutes, Number, Period, Visit, records_in }
+import ./ranges { Limit, Range }
 
 // Consecutive periods with the same old and new verdicts. Both ends are included.
 pub data Row { first: Number, last: Number, summary: Summary }
 
-// The periods have to be in order of time.
+spec fn Row.holds(self, number: Int) -> Bool { @first <= number <= @last }
+
+// A row has the verdicts of a period in it, and shows no more votes and no narrower a range.
+spec fn speaks_for(row: Summary, period: Summary) -> Bool {
+  row.verdict == period.verdict
+    and row.previous.is_accepted == period.previous.is_accepted
+    and row.inside <= period.inside
+    and row.outside <= period.outside
+    and is_no_narrower(row.agreed, period.agreed)
+}
+
+spec fn is_no_narrower(row: Range?, period: Range?) -> Bool {
+  whole = row else return true
+  period is some(own) and whole.low <= own.low and own.high <= whole.high
+}
+
+// Each period is in exactly one row, which speaks for it, and no row holds an empty period.
+pub spec fn are_rows_of(made: [Row], judged: [Period]) -> Bool {
+  (every period in judged { made.count(row => row.holds(period.number)) == 1 })
+    and (every row in made {
+      every period in judged {
+        if row.holds(period.number) { speaks_for(row.summary, period.summary) }
+      }
+    })
+    and every row in made {
+      row.first <= row.last and every number: Number {
+        if row.holds(number) { judged.any(period => period.number == number) }
+      }
+    }
+}
+
 pub fn rows(judged: [Period]) -> List<Row> {
+  proved require periods.are_in_order(judged)
+
+  claim are_rows_of(result, judged)
+
   var made = List<Row>()
-  for period in judged {
+  for at, period in judged {
+    invariant are_rows_of(made, judged[..at])
+    invariant every row in made { at > 0 and row.last <= judged[at - 1].number }
+
     if edit made.last() is some(row) and row.is_continued_by(period) {
       row.last = period.number
       row.summary = merged(row.summary, period.summary)
@@ -53,14 +91,47 @@ fn spanning(a: Range?, b: Range?) -> Range? {
 // A monitor dissents in `dissenting` of the `present` periods in which it has an exchange.
 pub data Dissenter { monitor: Text, dissenting: Size, present: Size, first: Number }
 
-// The periods have to be in order of time.
+// A monitor that dissents in any period is named once, and nobody else is.
+pub spec fn are_dissenters_of(named: [Dissenter], judged: [Period]) -> Bool {
+  every monitor: Text {
+    named.count(each => each.monitor == monitor)
+      == if judged.any(period => period.names(monitor)) { 1 } else { 0 }
+  }
+}
+
 pub fn dissenters(judged: [Period]) -> List<Dissenter> {
+  proved require periods.are_in_order(judged)  // A monitor's first dissent is then its earliest.
+
+  claim are_dissenters_of(result, judged)
+
   visits = judged.flat_map(period => period.visits)
-  visits.group_by(visit => visit.monitor).filter_map((monitor, own) => {
-    contrary = own.filter(visit => visit.dissents)
-    first = try contrary.first()
-    Dissenter { monitor, dissenting: contrary.size, present: own.size, first: first.period }
-  })
+  by_monitor = visits.group_by(visit => visit.monitor)
+  named = by_monitor.filter_map((monitor, own) => dissenter(monitor, own))
+  prove every each in named {
+    visits.any(visit => visit.monitor == each.monitor and visit.dissents)
+  }
+
+  prove every each in named { judged.any(period => period.names(each.monitor)) }
+  prove every visit in visits {
+    if visit.dissents { named.any(each => each.monitor == visit.monitor) }
+  }
+
+  prove every period in judged {
+    every visit in period.visits { visits.has(visit) }
+  }
+
+  prove named.all_distinct(each => each.monitor)
+  prove every monitor: Text { named.count(each => each.monitor == monitor) <= 1 }
+  named
+}
+
+fn dissenter(monitor: Text, own: [Visit]) -> Dissenter? {
+  claim (result is not none) == own.any(visit => visit.dissents)
+  claim if result is some(named) { named.monitor == monitor }
+
+  contrary = own.filter(visit => visit.dissents)
+  first = try contrary.first()
+  Dissenter { monitor, dissenting: contrary.size, present: own.size, first: first.period }
 }
 
 pub table Standing | label: Str {
@@ -79,4 +150,45 @@ pub fn standing(judged: [Period]) -> Standing {
     (true, true) => :both
     (false, false) => :never_decided
   }
+}
+
+// A row is only wrong or right if, in every period that it spans, more than half of all the
+// server's monitors vote that way, and made an exchange in that period that's wholly on that side.
+pub proof fn verdict_holds_throughout(
+  records: [Record],
+  limit: Limit,
+  length: Minutes,
+  judged: [Period],
+  made: [Row],
+  row: Row,
+  number: Number,
+  voters: Size,
+) {
+  require periods.are_periods_of(judged, records, limit, length), are_rows_of(made, judged)
+  require made.has(row), row.first <= number <= row.last
+  require voters == assessment.monitors(records).size
+
+  claim periods.is_shown(row.summary.verdict, records_in(number, records, length), voters, limit)
+}
+
+// A monitor with an exchange that wholly contradicts its period's verdict is named once.
+pub proof fn contradiction_is_named(
+  records: [Record],
+  limit: Limit,
+  length: Minutes,
+  judged: [Period],
+  named: [Dissenter],
+  period: Period,
+  monitor: Text,
+) {
+  require periods.are_periods_of(judged, records, limit, length), are_dissenters_of(named, judged)
+  require judged.has(period)
+  require assessment.contradicts(
+    records_in(period.number, records, length),
+    monitor,
+    limit,
+    period.summary.verdict,
+  )
+
+  claim named.count(each => each.monitor == monitor) == 1
 }

@@ -48,3 +48,18 @@ test "a period lists the monitors that are present, and which of them dissent" {
     Visit { monitor: "cork", period: seven_oclock + 1, dissents: false },
   ]
 }
+
+// This is the open question in NOTES.md.
+test "while a sound monitor is absent, faulty ones can move the agreed range, but not the verdict" {
+  records = [
+    asked_at(7, "oslo", 0),
+    asked_at(7, "lima", 0, delay_ms: 1000),
+    asked_at(7, "cork", 900),
+    asked_at(7, "pune", 900),
+    asked_at(8, "riga", 0),
+  ]
+  period = judge(records, 100, 60)[0]
+  expect period.summary.verdict == :undecided
+  expect period.summary.agreed is some(span) and not span.holds(0)
+  expect period.visits.filter(visit => visit.dissents).map(visit => visit.monitor) == ["oslo"]
+}

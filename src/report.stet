@@ -4,7 +4,7 @@ import unicode { Align }
 import ./archive { Archive, Record }
 import ./assessment { Assessment, Finding, Summary }
 import ./history { Standing }
-import ./periods { Minutes, Period }
+import ./periods { Minutes }
 import ./ranges { Limit, Range, ticks_per_second }
 import ./votes { Dissenter, View }
 
@@ -82,7 +82,8 @@ fn by_period(saved: Archive, limit: Limit, length: Minutes) -> Body {
       body.add_row([server, from, to], row.summary)
     }
 
-    body.add_notes(server, period_notes(judged, length) + exchange_notes(records))
+    body.add_notes(server, period_notes(history.dissenters(judged), length))
+    body.add_notes(server, exchange_notes(records))
     standings.push(history.standing(judged))
     for period in judged { findings.push(period.summary.finding) }
   }
@@ -125,8 +126,8 @@ fn opinion(view: View) -> Text {
   "places it at {range_text(view.range)}"
 }
 
-fn period_notes(judged: [Period], length: Minutes) -> List<Text> {
-  history.dissenters(judged).sorted_by(named => named.monitor[..]).map(named => {
+fn period_notes(dissenters: [history.Dissenter], length: Minutes) -> List<Text> {
+  dissenters.sorted_by(named => named.monitor[..]).map(named => {
     first = time_text(named.first * length)
     "{named.monitor} dissents in {named.dissenting} of {named.present} periods, first at {first}"
   })

@@ -162,3 +162,16 @@ pub proof fn part_has_no_more_monitors(own: [Record], records: [Record]) {
 
   same_names(monitors(own), monitors(records).filter(name => monitors(own).has(name)))
 }
+
+proof fn part_has_no_more_unsound(own: [Record], records: [Record], truth: Offset) {
+  require own.all(record => records.has(record))
+
+  claim monitors(own).count(name => not is_sound(records, name, truth))
+    <= monitors(records).size - monitors(records).count(name => is_sound(records, name, truth))
+
+  present = monitors(records).filter(name => monitors(own).has(name))
+  prove monitors(own).all(name => monitors(records).has(name))
+  same_names(monitors(own), present)
+  prove monitors(own).count(name => not is_sound(records, name, truth))
+    == present.count(name => not is_sound(records, name, truth))
+}
