@@ -345,14 +345,4 @@ pub proof fn absence_cannot_mislead(
       not saw_it_inside(own, monitor, limit)
     }
   }
-
-  prove if ranges.is_allowed(truth, limit) {
-    monitors(own).count(monitor => saw_it_outside(own, monitor, limit))
-      <= monitors(own).count(name => not is_sound(records, name, truth))
-  }
-
-  prove if not ranges.is_allowed(truth, limit) {
-    monitors(own).count(monitor => saw_it_inside(own, monitor, limit))
-      <= monitors(own).count(name => not is_sound(records, name, truth))
-  }
 }

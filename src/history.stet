@@ -47,6 +47,8 @@ pub fn rows(judged: [Period]) -> List<Row> {
   var made = List<Row>()
   for at, period in judged {
     invariant are_rows_of(made, judged[..at])
+
+    // No row holds this period yet.
     invariant every row in made { at > 0 and row.last <= judged[at - 1].number }
 
     if edit made.last() is some(row) and row.is_continued_by(period) {
@@ -121,7 +123,6 @@ pub fn dissenters(judged: [Period]) -> List<Dissenter> {
   }
 
   prove named.all_distinct(each => each.monitor)
-  prove every monitor: Text { named.count(each => each.monitor == monitor) <= 1 }
   named
 }
 

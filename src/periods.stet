@@ -128,7 +128,6 @@ fn judge_period(number: Number, own: [Record], voters: Size, limit: Limit) -> Pe
 
   judged = assessment.assess(own, limit, voters)
   period = Period { number, summary: judged.summary(), visits: visits(judged, number) }
-  prove every view in judged.dissenters.map(named => named.view) { judged.views.has(view) }
   prove every named in judged.dissenters { judged.views.has(named.view) }
   prove every named in judged.dissenters {
     period.visits.map(visit => visit.monitor).has(named.view.monitor)

@@ -172,6 +172,4 @@ proof fn part_has_no_more_unsound(own: [Record], records: [Record], truth: Offse
   present = monitors(records).filter(name => monitors(own).has(name))
   prove monitors(own).all(name => monitors(records).has(name))
   same_names(monitors(own), present)
-  prove monitors(own).count(name => not is_sound(records, name, truth))
-    == present.count(name => not is_sound(records, name, truth))
 }
