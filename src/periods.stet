@@ -46,12 +46,25 @@ pub spec fn Period.names(self, monitor: Text) -> Bool {
   @visits.any(visit => visit.monitor == monitor and visit.dissents)
 }
 
+// While most of the server's monitors are sound in a period, the others can do no harm in it.
+spec fn Period.sides_with_the_sound(self, own: [Record]) -> Bool {
+  every truth: Offset {
+    if assessment.most_are_sound(own, @summary.voters, truth) {
+      (@summary.agreed is some(span) and span.low <= truth <= span.high)
+        and every visit in @visits {
+          not (visit.dissents and assessment.is_sound(own, visit.monitor, truth))
+        }
+    }
+  }
+}
+
 // The period's verdict and visits come from these exchanges, and from no others.
 pub spec fn Period.is_judged_on(self, own: [Record], limit: Limit) -> Bool {
   own.size > 0
     and is_shown(@summary.verdict, own, @summary.voters, limit)
     and is_permutation(@visits.map(visit => visit.monitor), monitors(own))
     and @visits.all(visit => visit.period == @number)
+    and @sides_with_the_sound(own)
     and (every monitor: Text {
       if assessment.contradicts(own, monitor, limit, @summary.verdict) { @names(monitor) }
     })
@@ -115,16 +128,6 @@ fn judge_period(number: Number, own: [Record], voters: Size, limit: Limit) -> Pe
 
   claim result.number == number and result.summary.voters == voters
   claim result.is_judged_on(own, limit)
-
-  // While most of the server's monitors are sound in a period, the others can do no harm in it.
-  claim every truth: Offset {
-    if assessment.most_are_sound(own, voters, truth) {
-      (result.summary.agreed is some(span) and span.low <= truth <= span.high)
-        and every visit in result.visits {
-          not (visit.dissents and assessment.is_sound(own, visit.monitor, truth))
-        }
-    }
-  }
 
   judged = assessment.assess(own, limit, voters)
   period = Period { number, summary: judged.summary(), visits: visits(judged, number) }
