@@ -5,6 +5,7 @@ Shows which servers in a time pool were wrongly accepted or rejected by its old 
     stet build                                  # needs a C compiler
     tmp/main sample/pool.txt
     tmp/main --limit-ms 300 < sample/pool.txt   # the default is 100
+    tmp/main --period-minutes 60 sample/morning.txt
 
 Keep the folder `main.foreign` beside the program. It holds the C module, which runs in a sandbox.
 
@@ -38,15 +39,42 @@ The exit code is 0 whatever the verdicts, 1 for a malformed line, 2 for a bad op
 
 The old module is in legacy/, with its mistakes marked.
 
+## Period by period
+`--period-minutes N`, from 1 to 44640, shows when a clock went wrong. Periods are counted from 1900-01-01 00:00 UTC without leap seconds, so 60 gives clock hours. An exchange belongs to the period of its first timestamp, and lines may come in any order. For sample/morning.txt:
+
+    Offsets are in ms, and up to 100 either way is allowed.
+    Each period lasts 60 min, and times are UTC.
+
+    Server  From              To                Old average  Old             Agreed offset  In  Out  Of  New    Finding
+    alder   2027-01-08 07:00  2027-01-08 09:00           83  accepted    -15.625 to 15.625   2    0   3  right  confirmed
+    alder   2027-01-08 09:00  2027-01-08 10:00          999  rejected  984.375 to 1015.625   0    3   3  wrong  confirmed
+    alder   2027-01-08 10:00  2027-01-08 11:00            0  accepted    -15.625 to 15.625   3    0   3  right  confirmed
+
+    alder: cork dissents in 1 of 4 periods, first at 2027-01-08 08:00
+
+    1 server: 0 right when decided, 0 wrong when decided, 1 both, 0 never decided.
+    4 periods: 0 wrongly accepted, 0 wrongly rejected, 0 accepted without proof, 0 rejected without proof, 4 confirmed.
+
+- **Each period** is judged as above, on its own exchanges. But **Of** counts all the monitors that the server has anywhere in the file, and every majority is of those.
+- **A row** joins consecutive periods with the same Old and New, from From up to just before To. It has their old average that's farthest from zero, and their least In and Out. Its agreed offset spans theirs, or is `none` if one of them has none. A period with no exchange gets no row.
+- **A dissenter's note** counts the periods in which it dissents in either way, out of those in which it has any exchange with that server.
+- **The totals** count the servers that have right periods, wrong ones, both or neither, and then every server's judged periods.
+
+**Choose periods long enough for most monitors to ask in each.** One in which no more than half ask is `undecided`. And while sound monitors are absent, faulty ones can move the agreed offset, and have a sound one named.
+
+There are two limits:
+- **The years run from 1968 to 2104.** Seconds from 80000000 up mean 1968 to 2036, and lower ones 2036 to 2104.
+- **A monitor whose own clock is far off lands in the wrong period,** since the first timestamp is from its clock. If too few others asked in that period, it has nothing to dissent from, so it may go unnamed.
+
 ## A clock that moves
-A file is taken as one period. However a clock moved in it, a monitor whose exchanges each hold the offset of their moment:
+Without `--period-minutes`, a file is taken as one period. However a clock moved in a period, a monitor whose exchanges each hold the offset of their moment:
 - never counts as Out if the clock was allowed at each exchange, or if any one range is wholly inside
 - never counts as In if the clock was outside at each exchange, or if any one range is wholly outside
 - always counts as In if all of its ranges are wholly inside, and as Out if all are wholly outside, on either side.
 
 So ranges of -200 to 60 ms and 50 to 300 ms don't count as In, though the part that they share is inside: the clock may have stepped from -150 to 250. **`right` doesn't promise that a moving clock was allowed at every exchange,** only at one for each monitor that counts as In.
 
-Nor does `wrong` promise that the clock was outside all the time. The agreed range may miss offsets that it had, or be just the gap that it jumped, and a sound monitor that asked at another time may be named as a dissenter. Use short periods for clocks that step.
+Nor does `wrong` promise that the clock was outside all the time. The agreed range may miss offsets that it had, or be just the gap that it jumped, and a sound monitor that asked at another time may be named as a dissenter. Use `--period-minutes` for clocks that step.
 
 ## A clock that's 68 years off
 Timestamps only give an offset modulo 136 years, so the most that can be measured is 2^31 s (68 years) either way. A clock that's within a network delay of that is still called `wrong`, but its ranges can fall at both ends. Then the agreed offset may mean nothing, and an honest monitor may be named as a dissenter.
@@ -61,7 +89,7 @@ Timestamps only give an offset modulo 136 years, so the most that can be measure
 - Rounding a range to microseconds gives the least range that holds the exact one.
 - No input makes the Stet code overflow or index out of range, short of a file with 2^63 lines.
 
-These are proved all the way from a server's unpacked exchanges to its verdict, agreed range, dissenters and finding. They stop before those are put into words.
+For a file that's judged whole, these are proved all the way from a server's unpacked exchanges to its verdict, agreed range, dissenters and finding. They stop before those are put into words.
 - Each monitor that has an exchange has one vote, and nobody else has. Its range and its vote are made from all of its own possible exchanges, and no others. All that an impossible exchange does to the new verdict is to count its monitor in **Of**.
 - A server is called wrong exactly when more than half of its monitors count as Out, and then more than half made an exchange whose own range is wholly outside. It's called right exactly when more than half count as In, and then more than half made an exchange whose own range is wholly inside.
 - The agreed range runs from the lowest offset that a majority allow to the highest. Every dissenter is named, as the right kind, and nobody else.
@@ -69,9 +97,19 @@ These are proved all the way from a server's unpacked exchanges to its verdict, 
 - The old verdict is the C module's answer for all of the server's exchanges, with the same limit. It's called mistaken exactly when it's the opposite of the new one, and "without proof" exactly when that's undecided.
 - Call a monitor sound if it has a possible exchange, and each of those holds a steady clock's true offset. While most are sound, the rest can't bring about a false verdict, move the agreed range off that offset, or have a sound one named as either kind of dissenter.
 
+With periods, these are proved of a server's periods, rows and dissenters, again before they're put into words.
+- Each exchange is judged in exactly one period, the one that holds its first timestamp. Each judged period is in exactly one row, which has its old and new verdicts, and no row spans a period with no exchange.
+- A row is wrong or right only if, in every period that it spans, more than half of all the server's monitors count as Out or as In, and more than half made an exchange there that's wholly on that side. It's undecided only if none of its periods has such a majority of votes.
+- A row's In and Out are no more than any of its periods'. If it has an agreed range, that holds each of theirs.
+- A monitor with an exchange that wholly contradicts its period's verdict is named exactly once for that server.
+- While most monitors are sound in the file, no period has a false verdict, whichever of them are absent from it. If most are also present and sound in a period, its agreed range holds the true offset, and none of those dissents there.
+
 ## What's only tested
 - The C module, turning hex into timestamps, and that a line is refused only if it's malformed.
 - The options, the exit codes, and that each of a file's lines is passed on with its number. Drawn files that mix LF, CR LF and CR have to be refused, or have each exchange reported.
 - The report's text. Its rows, notes and totals are compared with a plain model's (src/model.tests), on drawn files that mix three servers and five monitors, with impossible exchanges, rollovers and ties to the tick. Printed ranges of any size are read back, and have to hold the exact ones. The table's padding is checked only on fixed files.
+- With periods: each period's old average, that a row goes on for as long as it can, its exact figures, the numbers and time in a dissenter's note, and the totals. Those are compared with the model's too, on files that span eight minutes around the rollover. Other dates are checked on fixed files, and test/periods.sh checks that empty periods and absent monitors don't slow it down.
 
 Three million exchanges, for 5,000 servers with 100 monitors each, took 6 s and 320 MB. One server with 40,000 monitors took 0.13 s.
+
+Periods add a call to the C module for each one that's judged. A million exchanges, for 1,000 servers with 20 monitors each, took 5 to 9 s and 90 MB by the hour. With a one-minute period and a row for each, spread over 136 years, they took 11 to 13 s and 910 MB.
