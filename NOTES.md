@@ -1,7 +1,7 @@
 # Notes
 
 ## Open questions
-- **Should a period's agreed offset allow for the monitors that are absent from it?** Today it spans what a majority of all the server's monitors allow, as the ticket on periods says, so rule 5 needs most of them to be sound in that period. If sound ones are absent, faulty ones and a sound one with a wide range can make a majority. That can move the agreed offset off the true one, and have another sound monitor named. It can't bring about a false verdict.
+- **Should `--hide-confirmed` also drop a hidden server's notes on dissenters?** Its ticket says that a confirmed server's notes go with it. But rules 9, 10 and 14 say that every dissenter is named, and the ticket doesn't lift them. So today those notes stay, and only the server's rows and its notes on single exchanges go. Otherwise a broken monitor in a healthy pool would never be named. To drop them too, those three rules need an exception for hidden servers.
 
 ## Rules that must always hold
 1. Shifting all four timestamps equally never changes the calculated offset, even across rollover. It can move the exchange to another period.
@@ -14,10 +14,12 @@
 8. A server is called right only when a majority of monitors each made an exchange that's wholly inside the limit.
 9. Every dissenter is named, and a printed range holds all of the exact one.
 10. Every monitor with an exchange that wholly contradicts a server's verdict is named, once.
-11. No exchange is left out of a report without a word. A comment's text isn't an exchange.
+11. No exchange is left out of a report without a word. A comment's text isn't an exchange. For a hidden server's exchanges, even those that are set aside, that word is the line that counts the servers left out.
 12. With periods, each exchange is judged in exactly one, and each judged period is in exactly one of its server's rows.
 13. A row says `wrong` or `right` only if, in every period from its From to its To, more than half of all that server's monitors show it.
 14. A monitor with an exchange that wholly contradicts its period's verdict is named, once for that server.
+15. `--hide-confirmed` changes no verdict, no figure in a row and no total.
+16. A server with any finding other than `confirmed` is always shown, with all of its rows and notes.
 
 With periods, rules 4 to 10 hold of each period's exchanges, and a majority is of all the monitors that the server has anywhere in the file.
 
@@ -42,5 +44,8 @@ With periods, rules 4 to 10 hold of each period's exchanges, and a majority is o
 - An exchange that's set aside isn't also listed as straddling the rollover.
 - Periods last from 1 to 44640 minutes, and are counted from 1900 without leap seconds. An exchange, even one that's set aside, is in the period of its first timestamp, read as a time from 1968 to 2104.
 - A server's consecutive periods with the same Old and New make one row, even if it was fast in one and slow in the next. A period in which it has no exchange ends the row, and costs no time or memory.
+- A period's agreed offset makes no allowance for monitors that are absent from it. It spans what a majority of all the server's monitors allow. So while sound ones are absent, faulty ones and a sound one with a wide range can move it off the true offset, and have another sound one named. They can't bring about a false verdict.
 - With periods, a dissenter has one note for each server, which counts periods. It doesn't dissent in one from which it's absent.
 - With periods, the totals count servers by the verdicts that they had, and judged periods, not rows, by their findings.
+- `--hide-confirmed` hides a server, right or wrong, exactly when all of its rows are confirmed. A line after the totals counts the hidden servers, even if there are none, unless the file has no exchanges.
+- Columns fit the rows that are shown. If there are none, the table's headings and the blank line after it go too.
