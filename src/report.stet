@@ -29,8 +29,22 @@ pub fn report(saved: Archive, limit: Limit, length: Minutes? = none) -> Text {
   by_period(saved, limit, minutes).text(heading)
 }
 
+// All that there is to say of one server. It has a finding for each period that was judged.
+type Entry {
+  rows: List<List<Text>>,
+  dissent_notes: Text,
+  exchange_notes: Text,
+  findings: List<Finding>,
+}
+
 // All that follows the report's heading. The first row has the columns' headings.
-type Body { rows: List<List<Text>>, alignments: List<Align>, notes: Text = "", totals: Text = "" }
+type Body {
+  rows: List<List<Text>>,
+  alignments: List<Align>,
+  notes: Text = "",
+  findings: List<Finding> = [],
+  totals: Text = "",
+}
 
 // The leading columns say what each row is about.
 fn Body.new(leading: [Str]) -> Body {
@@ -40,56 +54,63 @@ fn Body.new(leading: [Str]) -> Body {
   }
 }
 
-fn Body.add_row(edit self, take leading: List<Text>, judged: Summary) {
-  @rows.push(leading + Column.all.map(column => cell(column, judged)))
-}
-
-fn Body.add_notes(edit self, server: Str, notes: [Text]) {
-  for note in notes { @notes.add("{server}: {note}\n") }
+fn Body.add(edit self, take entry: Entry) {
+  @findings.extend(entry.findings)
+  @notes.add(entry.dissent_notes)
+  @notes.add(entry.exchange_notes)
+  @rows.append(entry.rows)
 }
 
 // Taking the body apart frees its rows before the sections are joined.
 fn Body.text(take self, heading: Str) -> Text {
-  Body { rows, alignments, notes, totals: last_lines } = take self
+  Body { rows, alignments, notes, totals: last_lines, .. } = take self
   grid = unicode.format_table(rows, alignments)
   sections: [Str; 4] = [heading, grid, notes, last_lines]
   sections.filter(section => not section.is_empty()).join("\n")
 }
 
 fn whole_file(saved: Archive, limit: Limit) -> Body {
-  var body = Body(["Server"]), findings = List<Finding>()
+  var body = Body(["Server"])
   for server in saved.by_server.keys().sorted() {
     records = saved.by_server.get(server) else panic("a map has each of its keys")
     judged = assessment.assess(records, limit)
-    body.add_row([server], judged.summary())
-    body.add_notes(server, dissent_notes(judged) + exchange_notes(records))
-    findings.push(judged.finding)
+    body.add(Entry {
+      rows: [cells([server], judged.summary())],
+      dissent_notes: note_lines(server, dissent_notes(judged)),
+      exchange_notes: note_lines(server, exchange_notes(records)),
+      findings: [judged.finding],
+    })
   }
 
-  body.totals = totals(findings, "server")
+  body.totals = totals(body.findings, "server")
   body
 }
 
 fn by_period(saved: Archive, limit: Limit, length: Minutes) -> Body {
-  var body = Body(["Server", "From", "To"])
-  var standings = List<Standing>(), findings = List<Finding>()
+  var body = Body(["Server", "From", "To"]), standings = List<Standing>()
   for server in saved.by_server.keys().sorted() {
     records = saved.by_server.get(server) else panic("a map has each of its keys")
     judged = periods.judge(records, limit, length)
-    for row in history.rows(judged) {
-      from = time_text(row.first * length)
-      to = time_text((row.last + 1) * length)
-      body.add_row([server, from, to], row.summary)
-    }
+    body.add(Entry {
+      rows: history.rows(judged).map(row => {
+        from = time_text(row.first * length)
+        to = time_text((row.last + 1) * length)
+        cells([server, from, to], row.summary)
+      }),
+      dissent_notes: note_lines(server, period_notes(history.dissenters(judged), length)),
+      exchange_notes: note_lines(server, exchange_notes(records)),
+      findings: judged.map(period => period.summary.finding),
+    })
 
-    body.add_notes(server, period_notes(history.dissenters(judged), length))
-    body.add_notes(server, exchange_notes(records))
     standings.push(history.standing(judged))
-    for period in judged { findings.push(period.summary.finding) }
   }
 
-  body.totals = standing_totals(standings) + totals(findings, "period")
+  body.totals = standing_totals(standings) + totals(body.findings, "period")
   body
+}
+
+fn cells(take leading: List<Text>, judged: Summary) -> List<Text> {
+  leading + Column.all.map(column => cell(column, judged))
 }
 
 fn cell(column: Column, judged: Summary) -> Text {
@@ -103,6 +124,12 @@ fn cell(column: Column, judged: Summary) -> Text {
     :new_verdict => judged.verdict.name
     :finding => judged.finding.label
   }
+}
+
+fn note_lines(server: Str, notes: [Text]) -> Text {
+  var lines = ""
+  for note in notes { lines.add("{server}: {note}\n") }
+  lines
 }
 
 fn dissent_notes(judged: Assessment) -> List<Text> {
