@@ -1,4 +1,4 @@
-// offset-check [--limit-ms N] [--period-minutes N] [FILE]
+// offset-check [--limit-ms N] [--period-minutes N] [--hide-confirmed] [FILE]
 must only panic explicitly
 
 import cli
@@ -13,12 +13,16 @@ import ./report
 // eeeb0000.80000000.
 data Options {
   file: cli.File?,
-  limit: Limit = 100,  // allow a clock to be off by N milliseconds either way
-  period: Minutes?,    // judge each period of N minutes by itself
+  limit: Limit = 100,    // allow a clock to be off by N milliseconds either way
+  period: Minutes?,      // judge each period of N minutes by itself
+  hide_confirmed: Bool,  // leave out servers whose rows are all confirmed, but name dissenters
 }
 
 Options is cli.Cli {
-  file as "FILE", limit as "--limit-ms N", period as "--period-minutes N"
+  file as "FILE",
+  limit as "--limit-ms N",
+  period as "--period-minutes N",
+  hide_confirmed as "--hide-confirmed"
 }
 
 fn main() -> u8 {
@@ -39,7 +43,8 @@ fn main() -> u8 {
     }
   }
 
-  io.write_stdout(report.report(saved, options.limit, options.period)) catch e {
+  output = report.report(saved, options.limit, options.period, options.hide_confirmed)
+  io.write_stdout(output) catch e {
     return io.report(3, "offset-check: the output is incomplete: {e}")
   }
 

@@ -20,13 +20,18 @@ table Column  | heading: Str    | align: Align {
 }
 
 // With no length, the whole file is judged as one period.
-pub fn report(saved: Archive, limit: Limit, length: Minutes? = none) -> Text {
+pub fn report(
+  saved: Archive,
+  limit: Limit,
+  length: Minutes? = none,
+  hide_confirmed: Bool = false,
+) -> Text {
   if saved.by_server.is_empty() { return "There are no exchanges.\n" }
 
   var heading = "Offsets are in ms, and up to {limit} either way is allowed.\n"
-  minutes = length else return whole_file(saved, limit).text(heading)
+  minutes = length else return whole_file(saved, limit, hide_confirmed).text(heading)
   heading.add("Each period lasts {minutes} min, and times are UTC.\n")
-  by_period(saved, limit, minutes).text(heading)
+  by_period(saved, limit, minutes, hide_confirmed).text(heading)
 }
 
 // All that there is to say of one server. It has a finding for each period that was judged.
@@ -39,16 +44,19 @@ type Entry {
 
 // All that follows the report's heading. The first row has the columns' headings.
 type Body {
+  hide_confirmed: Bool,
   rows: List<List<Text>>,
   alignments: List<Align>,
   notes: Text = "",
   findings: List<Finding> = [],
   totals: Text = "",
+  hidden_servers: Int = 0,
 }
 
 // The leading columns say what each row is about.
-fn Body.new(leading: [Str]) -> Body {
+fn Body.new(leading: [Str], hide_confirmed: Bool) -> Body {
   Body {
+    hide_confirmed,
     rows: [leading.map(name => copy name) + Column.all.map(column => copy column.heading)],
     alignments: leading.map(_ => Align.left) + Column.all.map(column => column.align),
   }
@@ -56,21 +64,26 @@ fn Body.new(leading: [Str]) -> Body {
 
 fn Body.add(edit self, take entry: Entry) {
   @findings.extend(entry.findings)
-  @notes.add(entry.dissent_notes)
-  @notes.add(entry.exchange_notes)
-  @rows.append(entry.rows)
+  @notes.add(entry.dissent_notes)  // Every dissenter is named, even if its server is hidden.
+  if @hide_confirmed and entry.findings.all(finding => finding == :confirmed) {
+    @hidden_servers += 1
+  } else {
+    @notes.add(entry.exchange_notes)
+    @rows.append(entry.rows)
+  }
 }
 
 // Taking the body apart frees its rows before the sections are joined.
 fn Body.text(take self, heading: Str) -> Text {
-  Body { rows, alignments, notes, totals: last_lines, .. } = take self
-  grid = unicode.format_table(rows, alignments)
+  last_lines = if @hide_confirmed { @totals + hidden_line(@hidden_servers) } else { copy @totals }
+  Body { rows, alignments, notes, .. } = take self
+  grid = if rows.size > 1 { unicode.format_table(rows, alignments) } else { "" }
   sections: [Str; 4] = [heading, grid, notes, last_lines]
   sections.filter(section => not section.is_empty()).join("\n")
 }
 
-fn whole_file(saved: Archive, limit: Limit) -> Body {
-  var body = Body(["Server"])
+fn whole_file(saved: Archive, limit: Limit, hide_confirmed: Bool) -> Body {
+  var body = Body(["Server"], hide_confirmed)
   for server in saved.by_server.keys().sorted() {
     records = saved.by_server.get(server) else panic("a map has each of its keys")
     judged = assessment.assess(records, limit)
@@ -86,8 +99,8 @@ fn whole_file(saved: Archive, limit: Limit) -> Body {
   body
 }
 
-fn by_period(saved: Archive, limit: Limit, length: Minutes) -> Body {
-  var body = Body(["Server", "From", "To"]), standings = List<Standing>()
+fn by_period(saved: Archive, limit: Limit, length: Minutes, hide_confirmed: Bool) -> Body {
+  var body = Body(["Server", "From", "To"], hide_confirmed), standings = List<Standing>()
   for server in saved.by_server.keys().sorted() {
     records = saved.by_server.get(server) else panic("a map has each of its keys")
     judged = periods.judge(records, limit, length)
@@ -186,6 +199,11 @@ fn standing_totals(standings: [Standing]) -> Text {
 
 fn totals_line(total: Int, noun: Str, counts: [Text]) -> Text {
   "{total} {noun}{if total == 1 { "" } else { "s" }}: {counts.join(", ")}.\n"
+}
+
+fn hidden_line(count: Int) -> Text {
+  servers = if count == 1 { "server is" } else { "servers are" }
+  "{count} confirmed {servers} left out of the table.\n"
 }
 
 const seconds_from_1900_to_1970 = 2_208_988_800
