@@ -422,6 +422,26 @@ pub fn period_report_lines(trips: [Trip], limit: Int, length: Int) -> List<Text>
   ]
 }
 
+// What --hide-confirmed leaves of either kind of report. It only strikes out lines, and adds one.
+pub fn without_confirmed(full: [Text]) -> List<Text> {
+  var lines = copy full, hidden = 0
+  for server in Server.all {
+    rows = full.filter(line => line.starts_with("{server.name} "))
+    if rows.is_empty() or rows.any(row => not row.ends_with(" confirmed")) { continue }
+    lines.retain(line => not rows.has(line) and not line.starts_with("{server.name}: line "))
+    hidden += 1
+  }
+
+  headings = lines.find_where(line => line.starts_with("Server ")) else panic("no table")
+  if lines[headings + 1] == "" { lines.remove_range(headings, headings + 2) }
+  lines.dedup()  // If no note remains, the blank line after the notes goes too.
+  if hidden == 1 {
+    return lines + ["1 confirmed server is left out of the table."]
+  }
+
+  lines + ["{hidden} confirmed servers are left out of the table."]
+}
+
 pub fn unpadded_lines(report: Str) -> List<Text> {
   report.lines().map(line => line.words().list().join(" "))
 }

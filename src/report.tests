@@ -60,6 +60,7 @@ test "the totals write every number in plain digits" {
   count = each(2, 999, 1000, 4000)
   expect totals(List.filled(count, Finding.confirmed), "server")
     == "{count} servers: 0 wrongly accepted, 0 wrongly rejected, 0 accepted without proof, 0 rejected without proof, {count} confirmed.\n"
+  expect hidden_line(count) == "{count} confirmed servers are left out of the table.\n"
 }
 
 test "an empty archive says so" {
@@ -76,7 +77,10 @@ fn expect_model_report(trips: [Trip]) {
   limit = each(0, 31, 100, 125)
   var saved = Archive.new()
   for i, line in model.file_lines(trips) { saved.add_line(i + 1, line) }
-  expect model.unpadded_lines(report(saved, limit)) == model.report_lines(trips, limit)
+  expected = model.report_lines(trips, limit)
+  expect model.unpadded_lines(report(saved, limit)) == expected
+  expect model.unpadded_lines(report(saved, limit, hide_confirmed: true))
+    == model.without_confirmed(expected)
 }
 
 test "the rows, notes and totals of a mixed file match the model's" (trips: Trips) {
@@ -112,8 +116,10 @@ fn expect_model_periods(trips: [Trip]) {
   var saved = Archive.new()
   for i, line in model.file_lines(trips) { saved.add_line(i + 1, line) }
   for (limit, length) in [(31, 1), (125, 1), (100, 2), (125, 3), (0, 7), (125, 60)] {
-    expect model.unpadded_lines(report(saved, limit, length))
-      == model.period_report_lines(trips, limit, length)
+    expected = model.period_report_lines(trips, limit, length)
+    expect model.unpadded_lines(report(saved, limit, length)) == expected
+    expect model.unpadded_lines(report(saved, limit, length, hide_confirmed: true))
+      == model.without_confirmed(expected)
   }
 }
 

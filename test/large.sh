@@ -31,6 +31,12 @@ cmp before after
 test "$(grep -c ' -31.250 31.250 20 0 20 right$' after)" = 500
 test "$(grep -c ' 468.750 531.250 0 20 20 wrong$' after)" = 500
 
+# Hiding the fast servers, which are confirmed, changes only the padding of the other lines.
+pool ffffffff 00000000 | "$PROGRAM" --hide-confirmed > hidden.out
+grep -v '^s[0-9]*[13579][ :]' rollover.out | tr -s ' ' > expected
+echo '500 confirmed servers are left out of the table.' >> expected
+tr -s ' ' < hidden.out | cmp - expected
+
 # A report that can't be written isn't a success.
 if [ -w /dev/full ]; then
   code=0
