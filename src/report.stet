@@ -63,6 +63,20 @@ fn Body.new(leading: [Str], hide_confirmed: Bool) -> Body {
 }
 
 fn Body.add(edit self, take entry: Entry) {
+  // The totals count every finding, whether or not its server is hidden.
+  claim @findings == old @findings + entry.findings
+
+  // A server is shown whole, or else it's counted as hidden and only its dissenters are named.
+  claim if not @hide_confirmed or entry.findings.any(finding => finding != :confirmed) {
+    @rows == old @rows + entry.rows
+      and @notes.bytes == old @notes.bytes + entry.dissent_notes.bytes + entry.exchange_notes.bytes
+      and @hidden_servers == old @hidden_servers
+  } else {
+    @rows == old @rows
+      and @notes.bytes == old @notes.bytes + entry.dissent_notes.bytes
+      and @hidden_servers == old @hidden_servers + 1
+  }
+
   @findings.extend(entry.findings)
   @notes.add(entry.dissent_notes)  // Every dissenter is named, even if its server is hidden.
   if @hide_confirmed and entry.findings.all(finding => finding == :confirmed) {
