@@ -6,6 +6,7 @@ Shows which servers in a time pool were wrongly accepted or rejected by its old 
     tmp/main sample/pool.txt
     tmp/main --limit-ms 300 < sample/pool.txt   # the default is 100
     tmp/main --period-minutes 60 sample/morning.txt
+    tmp/main --hide-confirmed sample/pool.txt
 
 Keep the folder `main.foreign` beside the program. It holds the C module, which runs in a sandbox.
 
@@ -66,6 +67,17 @@ There are two limits:
 - **The years run from 1968 to 2104.** Seconds from 80000000 up mean 1968 to 2036, and lower ones 2036 to 2104.
 - **A monitor whose own clock is far off lands in the wrong period,** since the first timestamp is from its clock. If too few others asked in that period, it has nothing to dissent from, so it may go unnamed.
 
+## Hiding confirmed servers
+`--hide-confirmed` leaves in the table only the servers that the old averaging got wrong, or judged without proof. It changes no verdict, figure or total.
+
+- **A `confirmed` server is left out,** whether it's right or wrong. So are the notes on its exchanges that are set aside or straddle the rollover.
+- **Its dissenters are still named,** so a note can be about a server that has no row. Otherwise a broken monitor in a healthy pool would go unseen.
+- **With periods,** a server is left out only if all of its rows are confirmed. Any other keeps all of its rows and notes.
+- **Columns** fit the rows that remain. If none does, there's no table.
+- **The totals** still count everything. One more line follows them, even when its number is 0:
+
+      3 confirmed servers are left out of the table.
+
 ## A clock that moves
 Without `--period-minutes`, a file is taken as one period. However a clock moved in a period, a monitor whose exchanges each hold the offset of their moment:
 - never counts as Out if the clock was allowed at each exchange, or if any one range is wholly inside
@@ -104,11 +116,16 @@ With periods, these are proved of a server's periods, rows and dissenters, again
 - A monitor with an exchange that wholly contradicts its period's verdict is named exactly once for that server.
 - While most monitors are sound in the file, no period has a false verdict, whichever of them are absent from it. If most are also present and sound in a period, its agreed range holds the true offset, and none of those dissents there.
 
+For `--hide-confirmed`, these are proved of the step that adds a server's findings, rows and notes to the report. Writing those rows and notes, passing them in with their findings, and printing the result are only tested.
+- Without the option, or with any finding other than `confirmed`, all of its rows and notes are added unchanged. Otherwise it's counted once as left out, and only its notes on dissenters are added.
+- Either way, all of its findings are kept for the totals.
+
 ## What's only tested
 - The C module, turning hex into timestamps, and that a line is refused only if it's malformed.
 - The options, the exit codes, and that each of a file's lines is passed on with its number. Drawn files that mix LF, CR LF and CR have to be refused, or have each exchange reported.
 - The report's text. Its rows, notes and totals are compared with a plain model's (src/model.tests), on drawn files that mix three servers and five monitors, with impossible exchanges, rollovers and ties to the tick. Printed ranges of any size are read back, and have to hold the exact ones. The table's padding is checked only on fixed files.
 - With periods: each period's old average, that a row goes on for as long as it can, its exact figures, the numbers and time in a dissenter's note, and the totals. Those are compared with the model's too, on files that span eight minutes around the rollover. Other dates are checked on fixed files, and test/periods.sh checks that empty periods and absent monitors don't slow it down.
+- With `--hide-confirmed`: the whole report, with and without periods. It has to be the model's full report, with the hidden lines struck out and their servers counted.
 
 Three million exchanges, for 5,000 servers with 100 monitors each, took 6 s and 320 MB. One server with 40,000 monitors took 0.13 s.
 
