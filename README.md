@@ -92,39 +92,55 @@ Nor does `wrong` promise that the clock was outside all the time. The agreed ran
 Timestamps only give an offset modulo 136 years, so the most that can be measured is 2^31 s (68 years) either way. A clock that's within a network delay of that is still called `wrong`, but its ranges can fall at both ends. Then the agreed offset may mean nothing, and an honest monitor may be named as a dissenter.
 
 ## What's proved
-- Shifting all four timestamps equally never changes an exchange's range, or whether it's set aside, even across rollover.
-- An exchange that really happened is kept, and its range holds the true offset and is just as wide as the delay. That's for a range whose middle is within 68 years of zero, and a round trip of under 68 years. An exchange that's kept could have happened with any offset in its range.
-- A real exchange is found to straddle the rollover exactly when its timestamps lie on both sides. That's for an offset and a round trip of under 34 years each.
-- Each line that isn't blank or a comment is either refused, or added once under its own server and monitor. A comment is refused exactly when more than white space follows a CR after its `#`. The report isn't written after a line is refused or a read fails.
+The proofs stop before anything is put into words, so the printed report is only tested. A "true offset" is the server's from the monitor's clock, and a "verdict" is the new one unless it's called old.
+
+**Reading a file**
+- Each line that isn't blank or a comment is either refused, or added once under its own server and monitor.
+- A comment is refused exactly when more than white space follows a CR after its `#`.
 - No name of over 255 bytes is accepted.
-- Ranges are compared with the limit exactly. Combining a monitor's ranges never loses a steady clock's offset. Its vote keeps the three promises above for a clock that moves.
-- Rounding a range to microseconds gives the least range that holds the exact one.
+- The report isn't written after a line is refused or a read fails.
 - No input makes the Stet code overflow or index out of range, short of a file with 2^63 lines.
 
-For a file that's judged whole, these are proved all the way from a server's unpacked exchanges to its verdict, agreed range, dissenters and finding. They stop before those are put into words.
-- Each monitor that has an exchange has one vote, and nobody else has. Its range and its vote are made from all of its own possible exchanges, and no others. All that an impossible exchange does to the new verdict is to count its monitor in **Of**.
-- A server is called wrong exactly when more than half of its monitors count as Out, and then more than half made an exchange whose own range is wholly outside. It's called right exactly when more than half count as In, and then more than half made an exchange whose own range is wholly inside.
-- The agreed range runs from the lowest offset that a majority allow to the highest. Every dissenter is named, as the right kind, and nobody else.
-- A monitor with an exchange that wholly contradicts the verdict is named exactly once. If it dissents at times, its two counts and its first line come from its own possible exchanges, and no others.
-- The old verdict is the C module's answer for all of the server's exchanges, with the same limit. It's called mistaken exactly when it's the opposite of the new one, and "without proof" exactly when that's undecided.
-- Call a monitor sound if it has a possible exchange, and each of those holds a steady clock's true offset. While most are sound, the rest can't bring about a false verdict, move the agreed range off that offset, or have a sound one named as either kind of dissenter.
+**One exchange**
+- Shifting all four timestamps equally never changes its range, or whether it's set aside, even across rollover.
+- If it's kept, it could have happened with any offset in its range.
+- Its range is compared with the limit exactly. Rounding to microseconds gives the least range that holds the exact one.
 
-With periods, these are proved of a server's periods, rows and dissenters, again before they're put into words.
-- Each exchange is judged in exactly one period, the one that holds its first timestamp. Each judged period is in exactly one row, which has its old and new verdicts, and no row spans a period with no exchange.
-- A row is wrong or right only if, in every period that it spans, more than half of all the server's monitors count as Out or as In, and more than half made an exchange there that's wholly on that side. It's undecided only if none of its periods has such a majority of votes.
+The next two suppose that its timestamps are exact, and that neither clock stepped or drifted during it. Otherwise even a real exchange can be set aside, or miss the true offset.
+- It's kept, and its range holds the true offset and is just as wide as the delay. That's for a range whose middle is within 68 years of zero, and a round trip of under 68 years.
+- It's found to straddle the rollover exactly when its timestamps lie on both sides. That's for an offset and a round trip of under 34 years each.
+
+**One server, in a file that's judged whole**
+- Each monitor that has an exchange has one vote, and nobody else has. Its range and its vote come from all of its own exchanges that aren't set aside, and from no others. So all that an impossible exchange does to the verdict is to count its monitor in **Of**.
+- A monitor's range never loses a steady clock's offset, and its vote keeps the three promises under "A clock that moves".
+- A server is `wrong` exactly when more than half of its monitors count as Out, and `right` exactly when more than half count as In. Either way, more than half made an exchange that's wholly on that side.
+- The agreed range runs from the lowest offset that a majority allow to the highest.
+- Every dissenter is named, as the right kind, and nobody else. A monitor with an exchange that wholly contradicts the verdict is named exactly once. If it dissents at times, its two counts and its first line are correct.
+- The old verdict is the C module's answer for all of the server's exchanges, with the same limit. The finding says "wrongly" exactly when that's the opposite of the new one, and "without proof" exactly when the new one is `undecided`.
+- While most monitors are sound, the rest can't bring about a false verdict, move the agreed range off the true offset, or have a sound one named. They can still widen that range, or leave the server `undecided`. A monitor is *sound* if the clock is steady, some of the monitor's exchanges are kept, and each of those holds the true offset.
+
+**One server, period by period**
+
+Less is proved here. A period's old verdict, its finding, its In and Out, and the exact ends of its agreed range are only tested. So is naming a monitor just because its range misses the agreed one.
+- Each exchange is judged in exactly one period, the one that holds its first timestamp.
+- Each judged period is in exactly one row, which has the same Old and New. No row spans a period with no exchange.
+- A row is `wrong` or `right` only if, in every period that it spans, more than half of all the server's monitors vote that way, and more than half made an exchange there that's wholly on that side. It's `undecided` only if none of its periods has such a majority of votes.
 - A row's In and Out are no more than any of its periods'. If it has an agreed range, that holds each of theirs.
 - A monitor with an exchange that wholly contradicts its period's verdict is named exactly once for that server.
-- While most monitors are sound in the file, no period has a false verdict, whichever of them are absent from it. If most are also present and sound in a period, its agreed range holds the true offset, and none of those dissents there.
+- If the clock is steady for the whole file, and most monitors are sound, no period has a false verdict, whichever of them are absent from it.
+- If most of the server's monitors are present and sound in a period, its agreed range holds the true offset, and none of those dissents there.
 
-For `--hide-confirmed`, these are proved of the step that adds a server's findings, rows and notes to the report. Writing those rows and notes, passing them in with their findings, and printing the result are only tested.
-- Without the option, or with any finding other than `confirmed`, all of its rows and notes are added unchanged. Otherwise it's counted once as left out, and only its notes on dissenters are added.
+**Hiding confirmed servers**
+
+Only the step that adds one server to the report is proved. That it's given the option, and that server's own findings, rows and notes, is only tested.
+- Without the option, or with any finding other than `confirmed`, all of the server's rows and notes are added unchanged. Otherwise it's counted once as left out, and only its notes on dissenters are added.
 - Either way, all of its findings are kept for the totals.
 
 ## What's only tested
 - The C module, turning hex into timestamps, and that a line is refused only if it's malformed.
 - The options, the exit codes, and that each of a file's lines is passed on with its number. Drawn files that mix LF, CR LF and CR have to be refused, or have each exchange reported.
 - The report's text. Its rows, notes and totals are compared with a plain model's (src/model.tests), on drawn files that mix three servers and five monitors, with impossible exchanges, rollovers and ties to the tick. Printed ranges of any size are read back, and have to hold the exact ones. The table's padding is checked only on fixed files.
-- With periods: each period's old average, that a row goes on for as long as it can, its exact figures, the numbers and time in a dissenter's note, and the totals. Those are compared with the model's too, on files that span eight minutes around the rollover. Other dates are checked on fixed files, and test/periods.sh checks that empty periods and absent monitors don't slow it down.
+- With periods: each period's old average, old verdict and finding, that a row goes on for as long as it can, its exact figures, just who dissents, the numbers and time in each note, and the totals. Those are compared with the model's too, on files that span eight minutes around the rollover. Other dates are checked on fixed files, and test/periods.sh checks that empty periods and absent monitors don't slow it down.
 - With `--hide-confirmed`: the whole report, with and without periods. It has to be the model's full report, with the hidden lines struck out and their servers counted.
 
 Three million exchanges, for 5,000 servers with 100 monitors each, took 6 s and 320 MB. One server with 40,000 monitors took 0.13 s.
