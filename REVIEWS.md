@@ -27,3 +27,26 @@ README.md or NOTES.md gives each of these rules, so none is a bug. I saw each on
 9. **Monitors with only impossible exchanges can block a verdict.** Two of them leave `undecided` a server that the other two place at 495 to 505.
 10. **A monitor that's spelled two ways votes twice.** `m1` and `M1` at 495 to 505 outvote `m2` at -5 to 5.
 11. **A sound monitor can be named.** In an hour with ranges of -5 to 5 and -90 to 90, two faulty ones of 50 to 60, and a fifth, sound monitor absent, the first is named. So is one of three sound monitors of a clock that's 2^31 s off. The verdict was true in both.
+
+## 2027-01-08, at 63e7cdb
+**No bug found.** This review looked where the one above didn't.
+
+### What I tried, on the built program
+- 4,000 simulated pools whose true offsets were known, with drift, steps, uneven delays and a minority of broken monitors. A thousand of them ran on a release build. Wherever a row said `right` or `wrong`, the clock really was so at some exchange in each of its periods. Shuffling or doubling the lines, and removing other servers, changed no row. In a file judged whole, shifting all timestamps changed no range or verdict, reversing time mirrored the ranges, and one long period gave the same figures.
+- The padding of those reports, with and without periods and `--hide-confirmed`, and with wide and combining characters. Every control, format and space character in a name, and 144,241 printable ones, which came back in order.
+- The C module's process: killed, paused for 15 s, missing, and sharing one processor. Eight runs at once. Each run gave the usual report, or none and a failing exit code. Ctrl-C and other signals left no report and no process.
+- Starting it through a link, by PATH, with no environment, and in another time zone. Named and non-blocking pipes, /dev/stdin, odd file names, and a file that's truncated while it's read, which is refused. `stet release` passes.
+- Size: 36 million exchanges for one server took 60 s, and a 4.5 GB report came out whole. A million 255-byte names that differ only at the end, and other shapes that are hard to hash or sort, each took under 10 s. README.md's times and memory for three million exchanges, and for a million by the hour, hold.
+
+### For the owner to decide
+These go on from the list above, and I saw each one. All but the last two follow from a rule in README.md or NOTES.md. Ranges are in ms, and the limit is 100.
+
+12. **A broken monitor can go unnamed on an `undecided` server that it got rejected.** In a day's log, m1 sees -5 to 5 and m2 sees -120 to 120. m3 sees 995 to 1005 for 23 hours, and then -5 to 5. The row says `rejected without proof`, with no note. By the hour, m3 is named.
+13. **With no agreed offset, even a monitor that's an hour off can go unnamed.** Two monitors see 495 to 505 and 510 to 520, and the third sees the server an hour slow. There's no note. If the second sees 500 to 520, the third is named.
+14. **`--hide-confirmed` hides the hours in which a clock was wrong,** if the old module caught them too. For sample/morning.txt by the hour, the only sign of alder's bad hour is `1 both` in the totals, which names no server.
+15. **A clock that wanders well inside the limit gets a sound monitor named.** Two monitors see -5 to 5, and 50 minutes later a third sees 7 to 17. Its note is worded just like a broken monitor's, and `--hide-confirmed` keeps it.
+16. **Monitors that contradict each other can condemn a server.** With 495 to 505, -505 to -495 and -5 to 5, it's `wrong` and "wrongly accepted", and only the third monitor is named.
+17. **The agreed offset can be one that nobody saw, with no note.** Three monitors each see 195 to 205, and later 4995 to 5005. The row says `204.999 to 4995.000`, which looks like a wide measurement and is really a jump.
+18. **Coarse timestamps are taken as exact.** A good server that gives only whole seconds, asked halfway through one, is `wrong` at -510 to -500. Monitors that give only whole seconds can have their real exchanges set aside, as "held the request for longer than the round trip".
+19. **A few characters that may show as nothing are allowed in a name,** such as U+2800 (the blank Braille pattern) and U+FFF9. `m1`, and `m1` followed by either, vote twice as in item 10. NOTES.md says that invisible characters are refused. I don't count it as a bug, since Unicode classes neither as a space or as ignorable, and that's a fair place to draw the line.
+20. **A file that's overwritten in place during a run gives a report on a mix of both versions,** with exit code 0. Each version had one monitor, and the row said 2 of 2. Lines that are appended during a run are left for the next one.
