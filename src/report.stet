@@ -34,13 +34,17 @@ pub fn report(
   by_period(saved, limit, minutes, hide_confirmed).text(heading)
 }
 
-// All that there is to say of one server. It has a finding for each period that was judged.
-type Entry {
-  rows: List<List<Text>>,
-  dissent_notes: Text,
-  exchange_notes: Text,
-  findings: List<Finding>,
+// What a note is about, and whether it's printed even if its server is hidden.
+table Topic  | outlasts_row: Bool {
+  dissent    | true
+  set_aside  | false
+  straddling | false
 }
+
+data Note { topic: Topic, text: Text }
+
+// All that there is to say of one server. It has a finding for each period that was judged.
+type Entry { server: Text, rows: List<List<Text>>, notes: List<Note>, findings: List<Finding> }
 
 // All that follows the report's heading. The first row has the columns' headings.
 type Body {
@@ -62,6 +66,10 @@ fn Body.new(leading: [Str], hide_confirmed: Bool) -> Body {
   }
 }
 
+spec fn note_lines(server: Text, notes: [Note]) -> [u8] {
+  notes.flat_map(note => server.bytes + ": ".bytes + note.text.bytes + "\n".bytes)
+}
+
 fn Body.add(edit self, take entry: Entry) {
   // The totals count every finding, whether or not its server is hidden.
   claim @findings == old @findings + entry.findings
@@ -69,22 +77,24 @@ fn Body.add(edit self, take entry: Entry) {
   // A server is shown whole, or else it's counted as hidden and only its dissenters are named.
   claim if not @hide_confirmed or entry.findings.any(finding => finding != :confirmed) {
     @rows == old @rows + entry.rows
-      and @notes.bytes == old @notes.bytes + entry.dissent_notes.bytes + entry.exchange_notes.bytes
+      and @notes.bytes == old @notes.bytes + note_lines(entry.server, entry.notes)
       and @hidden_servers == old @hidden_servers
   } else {
+    kept = entry.notes.filter(note => note.topic == :dissent)
     @rows == old @rows
-      and @notes.bytes == old @notes.bytes + entry.dissent_notes.bytes
+      and @notes.bytes == old @notes.bytes + note_lines(entry.server, kept)
       and @hidden_servers == old @hidden_servers + 1
   }
 
   @findings.extend(entry.findings)
-  @notes.add(entry.dissent_notes)  // Every dissenter is named, even if its server is hidden.
   if @hide_confirmed and entry.findings.all(finding => finding == :confirmed) {
     @hidden_servers += 1
+    entry.notes.retain(note => note.topic.outlasts_row)
   } else {
-    @notes.add(entry.exchange_notes)
     @rows.append(entry.rows)
   }
+
+  for note in entry.notes { @notes.add("{entry.server}: {note.text}\n") }
 }
 
 // Taking the body apart frees its rows before the sections are joined.
@@ -102,9 +112,9 @@ fn whole_file(saved: Archive, limit: Limit, hide_confirmed: Bool) -> Body {
     records = saved.by_server.get(server) else panic("a map has each of its keys")
     judged = assessment.assess(records, limit)
     body.add(Entry {
+      server,
       rows: [cells([server], judged.summary())],
-      dissent_notes: note_lines(server, dissent_notes(judged)),
-      exchange_notes: note_lines(server, exchange_notes(records)),
+      notes: dissent_notes(judged) + exchange_notes(records),
       findings: [judged.finding],
     })
   }
@@ -119,13 +129,13 @@ fn by_period(saved: Archive, limit: Limit, length: Minutes, hide_confirmed: Bool
     records = saved.by_server.get(server) else panic("a map has each of its keys")
     judged = periods.judge(records, limit, length)
     body.add(Entry {
+      server,
       rows: history.rows(judged).map(row => {
         from = time_text(row.first * length)
         to = time_text((row.last + 1) * length)
         cells([server, from, to], row.summary)
       }),
-      dissent_notes: note_lines(server, period_notes(history.dissenters(judged), length)),
-      exchange_notes: note_lines(server, exchange_notes(records)),
+      notes: period_notes(history.dissenters(judged), length) + exchange_notes(records),
       findings: judged.map(period => period.summary.finding),
     })
 
@@ -153,17 +163,13 @@ fn cell(column: Column, judged: Summary) -> Text {
   }
 }
 
-fn note_lines(server: Str, notes: [Text]) -> Text {
-  var lines = ""
-  for note in notes { lines.add("{server}: {note}\n") }
-  lines
+fn dissent_notes(judged: Assessment) -> List<Note> {
+  judged.dissenters
+    .sorted_by(named => named.view.monitor[..])
+    .map(named => { Note { topic: :dissent, text: dissent_text(named) } })
 }
 
-fn dissent_notes(judged: Assessment) -> List<Text> {
-  judged.dissenters.sorted_by(named => named.view.monitor[..]).map(dissent_note)
-}
-
-fn dissent_note(named: Dissenter) -> Text {
+fn dissent_text(named: Dissenter) -> Text {
   view = named.view
   match named.dissent {
     :overall => "{view.monitor} dissents, and {opinion(view)}"
@@ -180,25 +186,24 @@ fn opinion(view: View) -> Text {
   "places it at {range_text(view.range)}"
 }
 
-fn period_notes(dissenters: [history.Dissenter], length: Minutes) -> List<Text> {
+fn period_notes(dissenters: [history.Dissenter], length: Minutes) -> List<Note> {
   dissenters.sorted_by(named => named.monitor[..]).map(named => {
     first = time_text(named.first * length)
-    "{named.monitor} dissents in {named.dissenting} of {named.present} periods, first at {first}"
+    when = "in {named.dissenting} of {named.present} periods, first at {first}"
+    Note { topic: :dissent, text: "{named.monitor} dissents {when}" }
   })
 }
 
-fn exchange_notes(records: [Record]) -> List<Text> {
-  var notes = List<Text>()
-  for record in records {
-    which = "line {record.line}, from {record.monitor},"
-    if record.exchange.measure() is :impossible(flaw) {
-      notes.push("{which} is set aside: {flaw.message}")
-    } else if record.exchange.straddles_rollover() {
-      notes.push("{which} straddles the rollover")
-    }
+fn exchange_notes(records: [Record]) -> List<Note> { records.filter_map(exchange_note) }
+
+fn exchange_note(record: Record) -> Note? {
+  which = "line {record.line}, from {record.monitor},"
+  if record.exchange.measure() is :impossible(flaw) {
+    return Note { topic: :set_aside, text: "{which} is set aside: {flaw.message}" }
   }
 
-  notes
+  if not record.exchange.straddles_rollover() { return none }
+  Note { topic: :straddling, text: "{which} straddles the rollover" }
 }
 
 fn totals(findings: [Finding], noun: Str) -> Text {
