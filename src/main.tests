@@ -143,6 +143,7 @@ test "dissent at times starts one tick past the limit, and needs a verdict" with
     cedar            31  accepted  -15.625 to 125.000   2    0   3  right      confirmed
     elm             135  rejected    15.625 to 15.625   1    0   2  undecided  rejected without proof
 
+    cedar: its offset moved, as 2 of 3 monitors show, so try --period-minutes
     cedar: cork dissents at times, and places it outside the limit in 2 of 3 exchanges, first at line 5
 
     2 servers: 0 wrongly accepted, 0 wrongly rejected, 0 accepted without proof, 1 rejected without proof, 1 confirmed.
@@ -718,5 +719,44 @@ test "a period's dissenter is still named when the whole table is gone" with sce
   with_tool(() => {
     expect run_command("--hide-confirmed --period-minutes 60", input: text_of(morning))
       == CommandResult { stdout }
+  })
+}
+
+test "an offset is said to have moved if most monitors show it, and not if ranges touch"
+    with scenarios {
+  input = """
+    alder oslo eeeb0a48.00000000 eeeb0a48.04000000 eeeb0a48.04000000 eeeb0a48.08000000
+    alder lima eeeb0a48.00000000 eeeb0a48.04000000 eeeb0a48.04000000 eeeb0a48.08000000
+    alder oslo eeeb0dcc.00000000 eeeb0dcd.04000000 eeeb0dcd.04000000 eeeb0dcc.08000000
+    alder lima eeeb0dcc.00000000 eeeb0dcd.04000000 eeeb0dcd.04000000 eeeb0dcc.08000000
+    alder cork eeeb0a48.00000000 eeeb0a48.04000000 eeeb0a48.04000000 eeeb0a48.08000000
+    birch oslo eeeb0a48.00000000 eeeb0a48.04000000 eeeb0a48.04000000 eeeb0a48.08000000
+    birch lima eeeb0a48.00000000 eeeb0a48.04000000 eeeb0a48.04000000 eeeb0a48.08000000
+    birch oslo eeeb0dcc.00000000 eeeb0dcc.10000000 eeeb0dcc.10000000 eeeb0dcc.08000000
+    birch lima eeeb0dcc.00000000 eeeb0dcc.0c000000 eeeb0dcc.0c000000 eeeb0dcc.08000000
+    cedar oslo eeeb0a48.00000000 eeeb0a48.04000000 eeeb0a48.04000000 eeeb0a48.08000000
+    cedar lima eeeb0a48.00000000 eeeb0a48.04000000 eeeb0a48.04000000 eeeb0a48.08000000
+    cedar oslo eeeb0dcc.00000000 eeeb0dcc.14000000 eeeb0dcc.14000000 eeeb0dcc.08000000
+    cedar lima eeeb0dcc.00000000 eeeb0dcc.14000000 eeeb0dcc.14000000 eeeb0dcc.08000000
+    cedar cork eeeb0a48.00000000 eeeb0a49.04000000 eeeb0a49.04000000 eeeb0a48.08000000
+
+    """
+  stdout = """
+    Offsets are in ms, and up to 100 either way is allowed.
+
+    Server  Old average  Old           Agreed offset  In  Out  Of  New        Finding
+    alder           399  rejected  15.625 to 984.375   1    0   3  undecided  rejected without proof
+    birch            19  accepted   15.625 to 15.625   2    0   2  right      confirmed
+    cedar           224  rejected   15.625 to 46.875   2    1   3  right      wrongly rejected
+
+    alder: its offset moved, as 2 of 3 monitors show, so try --period-minutes
+    cedar: its offset moved, as 2 of 3 monitors show, so try --period-minutes
+    cedar: cork dissents, and places it at 984.375 to 1015.625
+
+    3 servers: 0 wrongly accepted, 1 wrongly rejected, 0 accepted without proof, 1 rejected without proof, 1 confirmed.
+
+    """
+  with_tool(() => {
+    expect run_command("", input: input) == CommandResult { stdout }
   })
 }
