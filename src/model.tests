@@ -267,6 +267,23 @@ fn judged(server: Server, monitors: [Monitor], file: [Trip], limit: Int) -> (Cel
   (Cells { average, was_accepted, agreed, inside, outside, of: monitors.size, verdict }, notes)
 }
 
+// Tries each pair of one monitor's trips.
+fn shows_move(trips: [Trip]) -> Bool {
+  spans = trips.filter_map(trip => monitor_span([trip]))
+  spans.any(one => spans.any(other => one.high < other.low))
+}
+
+fn move_notes(server: Server, file: [Trip]) -> List<Text> {
+  monitors = monitors_of(server, file)
+  showing = monitors.count(monitor => {
+    shows_move(file.filter(trip => trip.server == server and trip.monitor == monitor))
+  })
+
+  if 2 * showing <= monitors.size { return [] }
+  who = "{showing} of {monitors.size} monitors"
+  ["{server.name}: its offset moved, as {who} show, so try --period-minutes"]
+}
+
 fn line_notes(server: Server, trips: [Trip]) -> List<Text> {
   var notes = List<Text>()
   for i, trip in trips {
@@ -302,7 +319,7 @@ pub fn report_lines(trips: [Trip], limit: Int) -> List<Text> {
     if not trips.any(trip => trip.server == server) { continue }
     (cells, dissent) = judged(server, monitors_of(server, trips), trips, limit)
     rows.push("{server.name} {cells.text()}")
-    notes.append(dissent + line_notes(server, trips))
+    notes.append(move_notes(server, trips) + dissent + line_notes(server, trips))
   }
 
   var lines: List<Text> = [
@@ -429,6 +446,7 @@ pub fn without_confirmed(full: [Text]) -> List<Text> {
     rows = full.filter(line => line.starts_with("{server.name} "))
     if rows.is_empty() or rows.any(row => not row.ends_with(" confirmed")) { continue }
     lines.retain(line => not rows.has(line) and not line.starts_with("{server.name}: line "))
+    lines.retain(line => not line.starts_with("{server.name}: its offset moved"))
     hidden += 1
   }
 
