@@ -8,7 +8,7 @@
 2. An exchange's range holds the server's true offset, however the delay was split between the two directions.
 3. An exchange with impossible timing is set aside, and no other is.
 4. A server is called wrong only when a majority of monitors place it wholly outside the allowed range. Each monitor has one vote.
-5. While most monitors are sound about a steady clock, the agreed range holds its true offset, and no sound monitor is named as either kind of dissenter. A monitor is only sound in a period in which it has a possible exchange.
+5. While most monitors are sound about a steady clock, the agreed range holds its true offset, it's never said to have moved, and no sound monitor is named as either kind of dissenter. A monitor is only sound in a period in which it has a possible exchange.
 6. The old verdict is called wrong only when a majority of monitors show the opposite.
 7. However a clock moves, a monitor never votes against one of its own exchanges that's wholly inside or wholly outside the limit. If all of them are inside, or all outside, it votes that way.
 8. A server is called right only when a majority of monitors each made an exchange that's wholly inside the limit.
@@ -39,6 +39,7 @@ With periods, rules 4 to 10 hold of each period's exchanges, and a majority is o
 - An offset within a network delay of 2^31 s (68 years) gets no more care. Rules 2 and 5 stop there, and README.md gives that limit.
 - The monitors that call a server wrong needn't agree on whether it's fast or slow, and nor need one monitor's exchanges.
 - Without `--period-minutes`, a file is taken as one period. If a monitor saw a server both inside the limit and outside it in one period, it counts as neither.
+- A move is noted whatever the verdict, even if it's by one tick and well inside the limit. Only a monitor's own exchanges are compared with each other, so a step between two monitors' exchanges isn't one. The wording is the same for `1 of 1`.
 - The old average covers all of a server's exchanges in the period, including those that are set aside.
 - Servers are listed by name. Printed ranges are rounded outward to a microsecond, but verdicts use the exact ones.
 - An exchange that's set aside isn't also listed as straddling the rollover.

@@ -79,7 +79,13 @@ There are two limits:
       3 confirmed servers are left out of the table.
 
 ## A clock that moves
-Without `--period-minutes`, a file is taken as one period. However a clock moved in a period, a monitor whose exchanges each hold the offset of their moment:
+Without `--period-minutes`, a file is taken as one period, so the agreed offset can be one that the clock never had. A monitor shows that a server moved if two of its exchanges with it, not set aside, have ranges that share no offset. Ranges that touch share one. If more than half of the monitors in **Of** show that, the server's first note is:
+
+    alder: its offset moved, as 2 of 3 monitors show, so try --period-minutes
+
+Reports with periods have no such note.
+
+However a clock moved in a period, a monitor whose exchanges each hold the offset of their moment:
 - never counts as Out if the clock was allowed at each exchange, or if any one range is wholly inside
 - never counts as In if the clock was outside at each exchange, or if any one range is wholly outside
 - always counts as In if all of its ranges are wholly inside, and as Out if all are wholly outside, on either side.
@@ -89,7 +95,7 @@ So ranges of -200 to 60 ms and 50 to 300 ms don't count as In, though the part t
 Nor does `wrong` promise that the clock was outside all the time. The agreed range may miss offsets that it had, or be just the gap that it jumped, and a sound monitor that asked at another time may be named as a dissenter. Use `--period-minutes` for clocks that step.
 
 ## A clock that's 68 years off
-Timestamps only give an offset modulo 136 years, so the most that can be measured is 2^31 s (68 years) either way. A clock that's within a network delay of that is still called `wrong`, but its ranges can fall at both ends. Then the agreed offset may mean nothing, and an honest monitor may be named as a dissenter.
+Timestamps only give an offset modulo 136 years, so the most that can be measured is 2^31 s (68 years) either way. A clock that's within a network delay of that is still called `wrong`, but its ranges can fall at both ends. Then the agreed offset may mean nothing, a steady clock may be said to have moved, and an honest monitor may be named as a dissenter.
 
 ## What's proved
 The proofs stop before anything is put into words, so the printed report is only tested. A "true offset" is the server's from the monitor's clock, and a "verdict" is the new one unless it's called old.

@@ -28,6 +28,7 @@ pub data Assessment {
   views: List<View>,
   voters: Size,  // This counts all of the server's monitors, even those with no view.
   agreed: Range?,
+  moved: Int?,  // If most monitors show that the offset moved, this is how many do.
   verdict: Verdict,
   dissenters: List<Dissenter>,
   finding: Finding,
@@ -142,6 +143,7 @@ fn monitor_views(records: [Record], limit: Limit) -> List<View> {
       range: ranges.combined(kept),
       vote: ranges.vote(kept, limit),
       sightings: own.filter_map(record => sighting(record, limit)),
+      shows_move: ranges.any_are_apart(kept),
     }
   })
 
@@ -300,6 +302,7 @@ pub fn assess(records: [Record], limit: Limit, all_monitors: Size? = none) -> As
     views,
     voters,
     agreed: votes.agreed_range(views, voters),
+    moved: votes.moved(views, voters),
     verdict,
     dissenters: votes.dissenters(views, voters),
     finding: finding(previous.is_accepted, verdict),

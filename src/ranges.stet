@@ -96,6 +96,12 @@ pub fn combined(ranges: [Range]) -> Range? {
   Range { low: min(highest_low, lowest_high), high: max(highest_low, lowest_high) }
 }
 
+// Whether any two of the ranges share no offset. Ranges that touch share one.
+pub fn any_are_apart(ranges: [Range]) -> Bool {
+  first_to_end = ranges.min_by(range => range.high) else return false
+  ranges.any(range => range.low > first_to_end.high)
+}
+
 // Where one monitor's ranges place a server. Two ranges can combine to one that's inside though the
 // clock was outside at both, so a vote for either side needs a range that's wholly on that side.
 pub fn vote(ranges: [Range], limit: Limit) -> Placement {

@@ -25,3 +25,11 @@ test combined {
   [span(1, 4), span(4, 12)]                => span(4, 4)
   [span(8, 12), span(1, 4), span(-50, 50)] => span(4, 8)
 }
+
+test any_are_apart {
+  []                                       => false
+  [span(1, 9)]                             => false
+  [span(1, 4), span(4, 12)]                => false
+  [span(1, 4), span(5, 12)]                => true
+  [span(5, 12), span(-50, 50), span(1, 4)] => true
+}

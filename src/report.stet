@@ -36,6 +36,7 @@ pub fn report(
 
 // What a note is about, and whether it's printed even if its server is hidden.
 table Topic  | outlasts_row: Bool {
+  moving     | false
   dissent    | true
   set_aside  | false
   straddling | false
@@ -114,7 +115,7 @@ fn whole_file(saved: Archive, limit: Limit, hide_confirmed: Bool) -> Body {
     body.add(Entry {
       server,
       rows: [cells([server], judged.summary())],
-      notes: dissent_notes(judged) + exchange_notes(records),
+      notes: move_notes(judged) + dissent_notes(judged) + exchange_notes(records),
       findings: [judged.finding],
     })
   }
@@ -161,6 +162,12 @@ fn cell(column: Column, judged: Summary) -> Text {
     :new_verdict => judged.verdict.name
     :finding => judged.finding.label
   }
+}
+
+fn move_notes(judged: Assessment) -> List<Note> {
+  showing = judged.moved else return []
+  who = "{showing} of {judged.voters} monitors"
+  [Note { topic: :moving, text: "its offset moved, as {who} show, so try --period-minutes" }]
 }
 
 fn dissent_notes(judged: Assessment) -> List<Note> {

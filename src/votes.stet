@@ -6,7 +6,13 @@ import ./ranges { Limit, Offset, Placement, Range, is_allowed }
 pub data Sighting { line: Int, side: Placement }
 
 // Where one monitor places the server. It has no range if all of its exchanges were set aside.
-pub data View { monitor: Text, range: Range?, vote: Placement, sightings: List<Sighting> }
+pub data View {
+  monitor: Text,
+  range: Range?,
+  vote: Placement,
+  sightings: List<Sighting>,
+  shows_move: Bool = false,  // Two of its exchanges have ranges that share no offset.
+}
 
 pub type Verdict = right | wrong | undecided
 
@@ -52,6 +58,12 @@ pub fn verdict(views: [View], voters: Size) -> Verdict {
 
   if is_majority(tally(views, :outside), voters) { return :wrong }
   if is_majority(tally(views, :inside), voters) { :right } else { :undecided }
+}
+
+// How many monitors show that the server's offset moved, or none unless they're a majority.
+pub fn moved(views: [View], voters: Size) -> Int? {
+  showing = views.count(view => view.shows_move)
+  if is_majority(showing, voters) { showing } else { none }
 }
 
 // While most monitors are right, the others can't bring about a false verdict.

@@ -23,6 +23,11 @@ test "$(grep -c ' dissents, ' report)" = 66667
 # One server and one monitor.
 run '"tick"' '"oslo"'
 grep -q '  0  *0  *1  undecided ' report
+grep -q '^tick: its offset moved, as 1 of 1 monitors show' report
+
+# The same, with ranges that all overlap.
+run '"tick"' '(i % 3 ? "oslo" : "lima")'
+test "$(grep -c 'its offset moved' report)" = 0
 
 # One server, and a fifth of its monitors have both a good exchange and a fast one. Each monitor
 # with a fast one is named, and those whose range touches the agreed one dissent at times.
