@@ -365,6 +365,7 @@ test "periods run straight across the rollover" with scenarios {
     alder   2036-02-07 06:30  2036-02-07 06:31              15  accepted               none   0    0   1  undecided  accepted without proof
 
     alder: line 2, from oslo, straddles the rollover
+    alder: line 3, from oslo, has a timestamp of zero, which is read as the rollover but may mean unknown
     alder: line 5, from oslo, is set aside: the server held the request for longer than the round trip
 
     1 server: 1 right when decided, 0 wrong when decided, 0 both, 0 never decided.
@@ -523,8 +524,8 @@ test "confirmed servers are hidden, right or wrong, and the columns fit the rest
     birch   -2147483647999  rejected  -15.625 to 15.625   2    0   2  right      wrongly rejected
     hazel               93  accepted  78.125 to 109.375   0    0   2  undecided  accepted without proof
 
-    birch: line 3, from oslo, straddles the rollover
-    birch: line 4, from lima, straddles the rollover
+    birch: line 3, from oslo, has a timestamp of zero, which is read as the rollover but may mean unknown
+    birch: line 4, from lima, has a timestamp of zero, which is read as the rollover but may mean unknown
 
     5 servers: 0 wrongly accepted, 1 wrongly rejected, 1 accepted without proof, 0 rejected without proof, 3 confirmed.
     3 confirmed servers are left out of the table.
@@ -543,8 +544,8 @@ test "the limit decides which servers are confirmed, and so hidden" with scenari
     birch   -2147483647999  rejected   -15.625 to 15.625   2    0   2  right      wrongly rejected
     cedar              140  rejected  125.000 to 156.250   0    0   2  undecided  rejected without proof
 
-    birch: line 3, from oslo, straddles the rollover
-    birch: line 4, from lima, straddles the rollover
+    birch: line 3, from oslo, has a timestamp of zero, which is read as the rollover but may mean unknown
+    birch: line 4, from lima, has a timestamp of zero, which is read as the rollover but may mean unknown
 
     5 servers: 0 wrongly accepted, 1 wrongly rejected, 0 accepted without proof, 1 rejected without proof, 3 confirmed.
     3 confirmed servers are left out of the table.
@@ -611,8 +612,8 @@ test "a hidden server's notes on exchanges go with it" with scenarios {
     Server     Old average  Old           Agreed offset  In  Out  Of  New    Finding
     birch   -2147483647999  rejected  -15.625 to 15.625   2    0   2  right  wrongly rejected
 
-    birch: line 1, from oslo, straddles the rollover
-    birch: line 2, from lima, straddles the rollover
+    birch: line 1, from oslo, has a timestamp of zero, which is read as the rollover but may mean unknown
+    birch: line 2, from lima, has a timestamp of zero, which is read as the rollover but may mean unknown
 
     2 servers: 0 wrongly accepted, 1 wrongly rejected, 0 accepted without proof, 0 rejected without proof, 1 confirmed.
     1 confirmed server is left out of the table.
@@ -754,6 +755,37 @@ test "an offset is said to have moved if most monitors show it, and not if range
     cedar: cork dissents, and places it at 984.375 to 1015.625
 
     3 servers: 0 wrongly accepted, 1 wrongly rejected, 0 accepted without proof, 1 rejected without proof, 1 confirmed.
+
+    """
+  with_tool(() => {
+    expect run_command("", input: input) == CommandResult { stdout }
+  })
+}
+
+test "a timestamp of zero is noted as such, unless its exchange is set aside" with scenarios {
+  input = """
+    alder oslo eeeb0a48.00000000 00000000.00000000 00000000.00000000 eeeb0a48.08000000
+    birch oslo eeeb0a48.00000000 eeeb0a48.04000000 eeeb0a48.04000000 eeeb0a48.08000000
+    birch oslo eeeb0a49.00000000 00000000.00000000 00000000.00000000 00000000.00000000
+    cedar oslo eeeb0a48.00000000 eeeb0a48.04000000 00000000.00000000 eeeb0a48.08000000
+    elm oslo ffffffff.fbffffff ffffffff.ffffffff ffffffff.ffffffff 00000000.03ffffff
+
+    """
+  stdout = """
+    Offsets are in ms, and up to 100 either way is allowed.
+
+    Server     Old average  Old                              Agreed offset  In  Out  Of  New        Finding
+    alder   -4008381000015  rejected  286586295968.750 to 286586296000.000   0    1   1  wrong      confirmed
+    birch   -1002095250250  rejected                       0.000 to 15.625   1    0   1  right      wrongly rejected
+    cedar   -2004190500008  rejected                                  none   0    0   1  undecided  rejected without proof
+    elm      2147483647999  rejected                     -15.625 to 15.625   1    0   1  right      wrongly rejected
+
+    alder: line 1, from oslo, has a timestamp of zero, which is read as the rollover but may mean unknown
+    birch: line 3, from oslo, has a timestamp of zero, which is read as the rollover but may mean unknown
+    cedar: line 4, from oslo, is set aside: the server held the request for longer than the round trip
+    elm: line 5, from oslo, straddles the rollover
+
+    4 servers: 0 wrongly accepted, 2 wrongly rejected, 0 accepted without proof, 1 rejected without proof, 1 confirmed.
 
     """
   with_tool(() => {
