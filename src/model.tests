@@ -291,6 +291,10 @@ fn line_notes(server: Server, trips: [Trip]) -> List<Text> {
     which = "{server.name}: line {line_number(trips, i)}, from {trip.monitor.name},"
     if trip.flaw() is some(flaw) {
       notes.push("{which} is set aside: {flaw}")
+    } else if trip.readings().has(0) {
+      notes.push(
+        "{which} has a timestamp of zero, which is read as the rollover but may mean unknown"
+      )
     } else if 0 < trip.readings().count(at => at < 0) < 4 {
       notes.push("{which} straddles the rollover")
     }

@@ -73,6 +73,24 @@ test "the most extreme timestamps can be reported" {
   expect report_on([line]).contains("1 server: ")
 }
 
+test "a kept exchange is said to have a zero exactly if it has one, in any of the four places" {
+  // In order of time, a second or a tick from the rollover. Only all 64 bits make a zero.
+  stamps = [
+    "ffffffff.00000000",
+    "ffffffff.ffffffff",
+    "00000000.00000000",
+    "00000000.00000001",
+    "00000001.00000000",
+  ]
+  chosen = [each(stamps), each(stamps), each(stamps), each(stamps)]
+  notes =
+    report_on(["tick oslo {chosen.join(" ")}"]).lines().filter(line => line.starts_with("tick: "))
+  is_kept = not notes.any(note => note.contains(" is set aside: "))
+  expect notes.size <= 1
+  expect notes.any(note => note.contains(" has a timestamp of zero, "))
+    == (is_kept and chosen.has("00000000.00000000"))
+}
+
 fn expect_model_report(trips: [Trip]) {
   limit = each(0, 31, 100, 125)
   var saved = Archive.new()
