@@ -4,7 +4,7 @@
 - **Should `--hide-confirmed` also drop a hidden server's notes on dissenters?** Its ticket says that a confirmed server's notes go with it. But rules 9, 10 and 14 say that every dissenter is named, and the ticket doesn't lift them. So today those notes stay, and only the server's rows and its notes on single exchanges go. Otherwise a broken monitor in a healthy pool would never be named. To drop them too, those three rules need an exception for hidden servers.
 
 ## Rules that must always hold
-1. Shifting all four timestamps equally never changes the calculated offset, even across rollover. It can move the exchange to another period.
+1. Shifting all four timestamps equally never changes the calculated offset, or whether the exchange is set aside, even across rollover. It can move the exchange to another period, and change whether it's noted as having a zero or straddling.
 2. An exchange's range holds the server's true offset, however the delay was split between the two directions.
 3. An exchange with impossible timing is set aside, and no other is.
 4. A server is called wrong only when a majority of monitors place it wholly outside the allowed range. Each monitor has one vote.
@@ -34,7 +34,6 @@ With periods, rules 4 to 10 hold of each period's exchanges, and a majority is o
 - A line ends with LF or CR LF. A lone CR doesn't end one. White space, in a blank line, between fields or after a comment's CR, means spaces, tabs, form feeds and CRs.
 - A comment is skipped even if it ends in four timestamps, so that an exchange can be commented out. That includes one that `cat a b` joins to a last comment with no line end, and one that follows a form feed, U+0085 or U+2028 in a comment.
 - One malformed line stops the run, with no report, since leaving it out could change a majority.
-- A timestamp of zero is the moment of rollover, and not NTP's "unknown". Otherwise rule 1 wouldn't hold.
 - Offsets are only known modulo 136 years, so a range is placed with its middle within 68 years of zero. The limit can be at most 10^12 ms, which is 31 years.
 - An offset within a network delay of 2^31 s (68 years) gets no more care. Rules 2 and 5 stop there, and README.md gives that limit.
 - The monitors that call a server wrong needn't agree on whether it's fast or slow, and nor need one monitor's exchanges.
@@ -42,7 +41,7 @@ With periods, rules 4 to 10 hold of each period's exchanges, and a majority is o
 - A move is noted whatever the verdict, even if it's by one tick and well inside the limit. Only a monitor's own exchanges are compared with each other, so a step between two monitors' exchanges isn't one. The wording is the same for `1 of 1`.
 - The old average covers all of a server's exchanges in the period, including those that are set aside.
 - Servers are listed by name. Printed ranges are rounded outward to a microsecond, but verdicts use the exact ones.
-- An exchange that's set aside isn't also listed as straddling the rollover.
+- An exchange has at most one note: that it's set aside, or else that it has a zero, or else that it straddles the rollover.
 - Periods last from 1 to 44640 minutes, and are counted from 1900 without leap seconds. An exchange, even one that's set aside, is in the period of its first timestamp, read as a time from 1968 to 2104.
 - A server's consecutive periods with the same Old and New make one row, even if it was fast in one and slow in the next. A period in which it has no exchange ends the row, and costs no time or memory.
 - A period's agreed offset makes no allowance for monitors that are absent from it. It spans what a majority of all the server's monitors allow. So while sound ones are absent, faulty ones and a sound one with a wide range can move it off the true offset, and have another sound one named. They can't bring about a false verdict.

@@ -94,6 +94,13 @@ So ranges of -200 to 60 ms and 50 to 300 ms don't count as In, though the part t
 
 Nor does `wrong` promise that the clock was outside all the time. The agreed range may miss offsets that it had, or be just the gap that it jumped, and a sound monitor that asked at another time may be named as a dissenter. Use `--period-minutes` for clocks that step.
 
+## A timestamp of zero
+NTP writes zero for "unknown", but `00000000.00000000` is read here as the moment of rollover in 2036, since shifting an exchange mustn't change its offset. So a reply with no times in it still counts, and can make a good server `wrong` and years fast. An exchange that has any zero, and isn't set aside, gets this note in place of one about straddling:
+
+    alder: line 1, from oslo, has a timestamp of zero, which is read as the rollover but may mean unknown
+
+**Remove the lines whose zeros mean unknown,** and run it again.
+
 ## A clock that's 68 years off
 Timestamps only give an offset modulo 136 years, so the most that can be measured is 2^31 s (68 years) either way. A clock that's within a network delay of that is still called `wrong`, but its ranges can fall at both ends. Then the agreed offset may mean nothing, a steady clock may be said to have moved, and an honest monitor may be named as a dissenter.
 

@@ -49,6 +49,11 @@ pub fn Exchange.straddles_rollover(self) -> Bool {
   )
 }
 
+// NTP writes zero for "unknown". It's still measured as a time, or a shift could change an offset.
+pub fn Exchange.has_zero(self) -> Bool {
+  [@monitor_sent, @server_received, @server_sent, @monitor_received].has(0)
+}
+
 pub fn Exchange.shifted(self, ticks: u64) -> Exchange {
   // The claim below would say nothing if this left an exchange as it was.
   claim result.monitor_sent == reading(@monitor_sent + ticks)

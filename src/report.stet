@@ -39,6 +39,7 @@ table Topic  | outlasts_row: Bool {
   moving     | false
   dissent    | true
   set_aside  | false
+  zero       | false
   straddling | false
 }
 
@@ -207,6 +208,11 @@ fn exchange_note(record: Record) -> Note? {
   which = "line {record.line}, from {record.monitor},"
   if record.exchange.measure() is :impossible(flaw) {
     return Note { topic: :set_aside, text: "{which} is set aside: {flaw.message}" }
+  }
+
+  if record.exchange.has_zero() {
+    doubt = "which is read as the rollover but may mean unknown"
+    return Note { topic: :zero, text: "{which} has a timestamp of zero, {doubt}" }
   }
 
   if not record.exchange.straddles_rollover() { return none }
