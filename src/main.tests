@@ -598,7 +598,7 @@ test "hidden servers are counted even if there are none" with scenarios {
   })
 }
 
-test "a hidden server's notes on exchanges go with it" with scenarios {
+test "a hidden server's notes on straddling go with it" with scenarios {
   input = """
     birch oslo ffffffff.fc000000 00000000.00000000 00000000.00000000 00000000.04000000
     birch lima ffffffff.fc000000 00000000.00000000 00000000.00000000 00000000.04000000
@@ -694,6 +694,7 @@ test "a hidden server's dissenter is still named" with scenarios {
     hazel            -130  rejected  -205.001 to -60.000   0    1   3  undecided  rejected without proof
 
     alder: pune dissents, and places it at 221.999 to 282.000
+    alder: line 7, from oslo, is set aside: the server held the request for longer than the round trip
     birch: line 10, from oslo, straddles the rollover
 
     5 servers: 1 wrongly accepted, 2 wrongly rejected, 0 accepted without proof, 1 rejected without proof, 1 confirmed.
@@ -790,5 +791,37 @@ test "a timestamp of zero is noted as such, unless its exchange is set aside" wi
     """
   with_tool(() => {
     expect run_command("", input: input) == CommandResult { stdout }
+  })
+}
+
+test "a hidden server keeps its notes on impossible exchanges, zeros and dissenters"
+    with scenarios {
+  input = """
+    alder oslo eeeb0a48.00000000 eeeb0a48.04000000 eeeb0a48.04000000 eeeb0a48.08000000
+    alder lima eeeb0a48.00000000 eeeb0a48.04000000 eeeb0a48.04000000 eeeb0a48.08000000
+    alder cork eeeb0a48.04000000 eeeb0a48.00000000 eeeb0a48.00000000 eeeb0a48.00000000
+    alder cork eeeb0a84.04000000 eeeb0a84.00000000 eeeb0a84.00000000 eeeb0a84.00000000
+    birch oslo eeeb0a48.00000000 00000000.00000000 00000000.00000000 eeeb0a48.08000000
+    cedar oslo eeeb0a48.00000000 eeeb0a49.04000000 eeeb0a49.04000000 eeeb0a48.08000000
+    cedar oslo eeeb0dcc.00000000 eeeb0dce.04000000 eeeb0dce.04000000 eeeb0dcc.08000000
+    elm oslo eeeb0a48.00000000 eeeb0a48.04000000 eeeb0a48.04000000 eeeb0a48.08000000
+    elm lima eeeb0a48.00000000 eeeb0a48.04000000 eeeb0a48.04000000 eeeb0a48.08000000
+    elm cork eeeb0a48.00000000 eeeb0a48.14000000 eeeb0a48.14000000 eeeb0a48.08000000
+
+    """
+  stdout = """
+    Offsets are in ms, and up to 100 either way is allowed.
+
+    alder: line 3, from cork, is set aside: the reply arrived before the request was sent
+    alder: line 4, from cork, is set aside: the reply arrived before the request was sent
+    birch: line 5, from oslo, has a timestamp of zero, which is read as the rollover but may mean unknown
+    elm: cork dissents, and places it at 46.875 to 78.125
+
+    4 servers: 0 wrongly accepted, 0 wrongly rejected, 0 accepted without proof, 0 rejected without proof, 4 confirmed.
+    4 confirmed servers are left out of the table.
+
+    """
+  with_tool(() => {
+    expect run_command("--hide-confirmed", input: input) == CommandResult { stdout }
   })
 }
