@@ -116,7 +116,7 @@ fn old_average(trips: [Trip]) -> Int {
   total / trips.size
 }
 
-fn Trip.flaw(self) -> Str? {
+pub fn Trip.flaw(self) -> Str? {
   at = @readings()
   if at[3] < at[0] { return "the reply arrived before the request was sent" }
   if at[2] < at[1] { return "the server replied before it had the request" }
@@ -187,7 +187,7 @@ fn finding(was_accepted: Bool, verdict: Str) -> Text {
   if was_accepted == (verdict == "right") { "confirmed" } else { "wrongly {was}" }
 }
 
-fn line_number(file: [Trip], at: Size) -> Int {
+pub fn line_number(file: [Trip], at: Size) -> Int {
   file[..at + 1].sum(trip => if trip.follows_comment { 3 } else { 1 })
 }
 
@@ -449,8 +449,10 @@ pub fn without_confirmed(full: [Text]) -> List<Text> {
   for server in Server.all {
     rows = full.filter(line => line.starts_with("{server.name} "))
     if rows.is_empty() or rows.any(row => not row.ends_with(" confirmed")) { continue }
-    lines.retain(line => not rows.has(line) and not line.starts_with("{server.name}: line "))
-    lines.retain(line => not line.starts_with("{server.name}: its offset moved"))
+    notes = full.filter(line => line.starts_with("{server.name}: "))
+    gone =
+      notes.filter(note => note.ends_with(" straddles the rollover") or note.contains(" moved, "))
+    lines.retain(line => not rows.has(line) and not gone.has(line))
     hidden += 1
   }
 

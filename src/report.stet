@@ -76,13 +76,13 @@ fn Body.add(edit self, take entry: Entry) {
   // The totals count every finding, whether or not its server is hidden.
   claim @findings == old @findings + entry.findings
 
-  // A server is shown whole, or else it's counted as hidden and only its dissenters are named.
+  // A server is shown whole, or else it's counted, and loses only its rows and two kinds of note.
   claim if not @hide_confirmed or entry.findings.any(finding => finding != :confirmed) {
     @rows == old @rows + entry.rows
       and @notes.bytes == old @notes.bytes + note_lines(entry.server, entry.notes)
       and @hidden_servers == old @hidden_servers
   } else {
-    kept = entry.notes.filter(note => note.topic == :dissent)
+    kept = entry.notes.filter(note => note.topic is not (:moving | :straddling))
     @rows == old @rows
       and @notes.bytes == old @notes.bytes + note_lines(entry.server, kept)
       and @hidden_servers == old @hidden_servers + 1

@@ -155,3 +155,16 @@ test "the longest periods can be reported at both ends of time" {
   expect text.lines()[4].starts_with("tick    1967-12-27 00:00  1968-01-27 00:00 ")
   expect text.lines()[5].starts_with("tick    2104-02-16 00:00  2104-03-18 00:00 ")
 }
+
+test "whatever the options, each exchange that's set aside has a note of its own" (seed: u64) {
+  trips = model.full_rounds(seed, 3)
+  var saved = Archive.new()
+  for i, line in model.file_lines(trips) { saved.add_line(i + 1, line) }
+  length: Minutes? = each(none, 1)
+  lines = report(saved, 100, length, hide_confirmed: each(false, true)).lines()
+  for i, trip in trips {
+    which = "{trip.server.name}: line {model.line_number(trips, i)}, from {trip.monitor.name},"
+    notes = lines.count(line => line.starts_with("{which} is set aside: "))
+    expect notes == if trip.flaw() is none { 0 } else { 1 }
+  }
+}
