@@ -28,7 +28,9 @@ grep -q '^200000 periods: .* 200000 confirmed' report
 
 # One server, with a different monitor in each minute, in no order.
 run '"tick"' '"m" i' 'i * 7919 % 200000 * 60' 0
-test "$(grep -c '^tick' report)" = 1
+test "$(grep -c '^tick ' report)" = 1
+test "$(grep -c '^tick:' report)" = 1
+grep -q '^tick: line 1, from m0, has a timestamp of zero, ' report
 grep -q ' 2036-02-07 06:28  2036-06-25 03:48 .* none   1    0  200000  undecided ' report
 
 # One server, with 100,000 monitors in each of two minutes. A quarter of them dissent in both.
