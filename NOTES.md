@@ -1,7 +1,7 @@
 # Notes
 
 ## Open questions
-- **Should `--hide-confirmed` also drop a hidden server's notes on dissenters?** Its ticket says that a confirmed server's notes go with it. But rules 9, 10 and 14 say that every dissenter is named, and the ticket doesn't lift them. So today those notes stay, and only the server's rows and its notes on single exchanges go. Otherwise a broken monitor in a healthy pool would never be named. To drop them too, those three rules need an exception for hidden servers.
+None.
 
 ## Rules that must always hold
 1. Shifting all four timestamps equally never changes the calculated offset, or whether the exchange is set aside, even across rollover. It can move the exchange to another period, and change whether it's noted as having a zero or straddling.
@@ -14,12 +14,13 @@
 8. A server is called right only when a majority of monitors each made an exchange that's wholly inside the limit.
 9. Every dissenter is named, and a printed range holds all of the exact one.
 10. Every monitor with an exchange that wholly contradicts a server's verdict is named, once.
-11. No exchange is left out of a report without a word. A comment's text isn't an exchange. For a hidden server's exchanges, even those that are set aside, that word is the line that counts the servers left out.
+11. No exchange is left out of a report without a word. One that's set aside always has its own note, even if its server is hidden. For a hidden server's other exchanges, that word is the line that counts the servers left out. A comment's text isn't an exchange.
 12. With periods, each exchange is judged in exactly one, and each judged period is in exactly one of its server's rows.
 13. A row says `wrong` or `right` only if, in every period from its From to its To, more than half of all that server's monitors show it.
 14. A monitor with an exchange that wholly contradicts its period's verdict is named, once for that server.
 15. `--hide-confirmed` changes no verdict, no figure in a row and no total.
 16. A server with any finding other than `confirmed` is always shown, with all of its rows and notes.
+17. A hidden server keeps its notes on dissenters, and on exchanges that are set aside or have a zero, unchanged.
 
 With periods, rules 4 to 10 hold of each period's exchanges, and a majority is of all the monitors that the server has anywhere in the file.
 

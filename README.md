@@ -70,8 +70,8 @@ There are two limits:
 ## Hiding confirmed servers
 `--hide-confirmed` leaves in the table only the servers that the old averaging got wrong, or judged without proof. It changes no verdict, figure or total.
 
-- **A `confirmed` server is left out,** whether it's right or wrong. So are the notes on its exchanges that are set aside or straddle the rollover.
-- **Its dissenters are still named,** so a note can be about a server that has no row. Otherwise a broken monitor in a healthy pool would go unseen.
+- **A `confirmed` server is left out,** whether it's right or wrong. So are its notes on moving and on straddling the rollover.
+- **Its other notes stay:** those on dissenters, and on exchanges that are set aside or have a zero. So a note can be about a server that has no row. Otherwise a broken monitor in a healthy pool would go unseen.
 - **With periods,** a server is left out only if all of its rows are confirmed. Any other keeps all of its rows and notes.
 - **Columns** fit the rows that remain. If none does, there's no table.
 - **The totals** still count everything. One more line follows them, even when its number is 0:
@@ -146,7 +146,7 @@ Less is proved here. A period's old verdict, its finding, its In and Out, and th
 **Hiding confirmed servers**
 
 Only the step that adds one server to the report is proved. That it's given the option, and that server's own findings, rows and notes, is only tested.
-- Without the option, or with any finding other than `confirmed`, all of the server's rows and notes are added unchanged. Otherwise it's counted once as left out, and only its notes on dissenters are added.
+- Without the option, or with any finding other than `confirmed`, all of the server's rows and notes are added unchanged. Otherwise it's counted once as left out, and all of its notes are added unchanged but those on moving and straddling.
 - Either way, all of its findings are kept for the totals.
 
 ## What's only tested

@@ -38,8 +38,8 @@ pub fn report(
 table Topic  | outlasts_row: Bool {
   moving     | false
   dissent    | true
-  set_aside  | false
-  zero       | false
+  set_aside  | true
+  zero       | true
   straddling | false
 }
 

@@ -37,6 +37,12 @@ grep -v '^s[0-9]*[13579][ :]' rollover.out | tr -s ' ' > expected
 echo '500 confirmed servers are left out of the table.' >> expected
 tr -s ' ' < hidden.out | cmp - expected
 
+# One monitor's exchanges are all impossible. Each is noted, though every server is hidden.
+awk '$2 == "m7" { $6 = "eeeb0000.00000000" } { print }' ordinary > broken
+"$PROGRAM" --hide-confirmed broken > broken.out
+tail -n 1 broken.out | grep -q '^1000 confirmed servers are left out'
+test "$(grep -c ', from m7, is set aside: ' broken.out)" = 10000
+
 # A report that can't be written isn't a success.
 if [ -w /dev/full ]; then
   code=0
