@@ -825,3 +825,72 @@ test "a hidden server keeps its notes on impossible exchanges, zeros and dissent
     expect run_command("--hide-confirmed", input: input) == CommandResult { stdout }
   })
 }
+
+test "the last line counts the comments that end in four timestamps" with scenarios {
+  input = """
+    alder oslo eeeb0a48.00000000 eeeb0a48.04000000 eeeb0a48.04000000 eeeb0a48.08000000
+    # end of oslo's logalder lima eeeb0a48.00000000 eeeb0a48.84000000 eeeb0a48.84000000 eeeb0a48.08000000
+    alder cork eeeb0a48.00000000 eeeb0a48.84000000 eeeb0a48.84000000 eeeb0a48.08000000
+    # alder pune eeeb0a48.00000000 eeeb0a48.04000000 eeeb0a48.04000000 eeeb0a48.08000000 was a test
+    # alder kobe eeeb0a48.00000000 eeeb0a48.04000000 eeeb0a48.04000000 eeeb0a48.08000000 \r
+
+    """
+  stdout = """
+    Offsets are in ms, and up to 100 either way is allowed.
+
+    Server  Old average  Old       Agreed offset  In  Out  Of  New        Finding
+    alder           249  rejected           none   1    1   2  undecided  rejected without proof
+
+    1 server: 0 wrongly accepted, 0 wrongly rejected, 0 accepted without proof, 1 rejected without proof, 0 confirmed.
+    Comments that end in four timestamps are skipped: 2, first at line 2.
+
+    """
+  with_tool(() => {
+    expect run_command("", input: input) == CommandResult { stdout }
+  })
+}
+
+test "such a comment is counted even if there are no exchanges" with scenarios {
+  input = """
+    # nothing yetalder oslo eeeb0a48.00000000 eeeb0a48.04000000 eeeb0a48.04000000 eeeb0a48.08000000
+
+    """
+  stdout = """
+    There are no exchanges.
+    Comments that end in four timestamps are skipped: 1, first at line 1.
+
+    """
+  with_tool(() => {
+    expect run_command("", input: input) == CommandResult { stdout }
+  })
+}
+
+test "with periods and hiding, notes on exchanges stay and the comments come last" with scenarios {
+  input = """
+    alder oslo eeeb0a48.00000000 eeeb0a48.04000000 eeeb0a48.04000000 eeeb0a48.08000000
+    alder lima eeeb0a48.00000000 eeeb0a48.04000000 eeeb0a48.04000000 eeeb0a48.08000000
+    alder oslo eeeb0dcc.00000000 eeeb0dcc.14000000 eeeb0dcc.14000000 eeeb0dcc.08000000
+    alder lima eeeb0dcc.00000000 eeeb0dcc.14000000 eeeb0dcc.14000000 eeeb0dcc.08000000
+    alder cork eeeb0a48.04000000 eeeb0a48.00000000 eeeb0a48.00000000 eeeb0a48.00000000
+    birch oslo eeeb0a48.00000000 00000000.00000000 00000000.00000000 eeeb0a48.08000000
+    #alder pune eeeb0a48.00000000 eeeb0a48.04000000 eeeb0a48.04000000 eeeb0a48.08000000
+
+    """
+  stdout = """
+    Offsets are in ms, and up to 100 either way is allowed.
+    Each period lasts 60 min, and times are UTC.
+
+    alder: line 5, from cork, is set aside: the reply arrived before the request was sent
+    birch: line 6, from oslo, has a timestamp of zero, which is read as the rollover but may mean unknown
+
+    2 servers: 1 right when decided, 1 wrong when decided, 0 both, 0 never decided.
+    2 periods: 0 wrongly accepted, 0 wrongly rejected, 0 accepted without proof, 0 rejected without proof, 2 confirmed.
+    2 confirmed servers are left out of the table.
+    Comments that end in four timestamps are skipped: 1, first at line 7.
+
+    """
+  with_tool(() => {
+    expect run_command("--hide-confirmed --period-minutes 60", input: input)
+      == CommandResult { stdout }
+  })
+}
