@@ -194,8 +194,8 @@ table Ending | written: Str {
 data Line { is_indented: Bool, content: Content, ending: Ending }
 type Lines = List<Line> where it.size <= 8
 
-test "however its lines end, a file is refused or each exchange is reported" (lines: Lines)
-    with scenarios {
+// The text of a log, and its servers. Each exchange has one of its own, which starts with `prefix`.
+fn log_of(lines: [Line], prefix: Str) -> (Text, List<Text>) {
   var input = "", servers = List<Text>()
   for i, line in lines {
     if line.is_indented { input.add(" \t") }
@@ -203,14 +203,20 @@ test "however its lines end, a file is refused or each exchange is reported" (li
       :blank => {}
       :comment => input.add("# saved")
       :exchange => {
-        input.add("server{i} oslo {good_stamps}")
-        servers.push("server{i}")
+        input.add("{prefix}{i} oslo {good_stamps}")
+        servers.push("{prefix}{i}")
       }
     }
 
     input.add(line.ending.written)
   }
 
+  (input, servers)
+}
+
+test "however its lines end, a file is refused or each exchange is reported" (lines: Lines)
+    with scenarios {
+  (input, servers) = log_of(lines, "server")
   with_tool(() => {
     ran = run_command("", input: input)
     if ran.exit_code == 0 {
@@ -220,6 +226,25 @@ test "however its lines end, a file is refused or each exchange is reported" (li
       expect ran.exit_code == 1
         and ran.stdout == ""
         and ran.stderr.starts_with("offset-check: line ")
+    }
+  })
+}
+
+test "joining a log to a comment with no line end loses no exchange without a word" (
+  first: Lines,
+  second: Lines,
+) with scenarios {
+  (head, early) = log_of(first, "early")
+  (tail, late) = log_of(second, "late")
+  with_tool(() => {
+    ran = run_command("", input: "{head}# the end{tail}")
+    if ran.exit_code == 0 {
+      lost = (early + late).count(server => not ran.stdout.contains("\n{server} "))
+      word = "skipped: {lost}, first at line {head.count("\n") + 1}.\n"
+      expect if lost == 0 { not ran.stdout.contains("skipped") } else { ran.stdout.ends_with(word) }
+    } else {
+      expect (first + second).any(line => line.ending == :cr)
+      expect ran.exit_code == 1 and ran.stdout == ""
     }
   })
 }

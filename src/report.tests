@@ -1,3 +1,4 @@
+import random
 import ./model { Trip, Trips }
 
 test range_text {
@@ -167,4 +168,46 @@ test "whatever the options, each exchange that's set aside has a note of its own
     notes = lines.count(line => line.starts_with("{which} is set aside: "))
     expect notes == if trip.flaw() is none { 0 } else { 1 }
   }
+}
+
+table Word  | written: Str         | is_timestamp: Bool {
+  lower     | "eeeb0a48.04000000"  | true
+  upper     | "EEEB0A48.0400000F"  | true
+  zero      | "00000000.00000000"  | true
+  short     | "eeeb0a48.0400000"   | false
+  not_hex   | "eeeb0a48.0400000g"  | false
+  with_hash | "#eeeb0a48.04000000" | false
+  name      | "oslo"               | false
+}
+
+const gaps: List<Text> = [" ", "\t", "\u{c}", " \t "]
+
+// Most words are timestamps, so that a comment often ends in three, four or five.
+fn draw_word(edit rng: random.Rng) -> Word {
+  Word.all[rng.below(if rng.below(3) == 0 { Word.all.size } else { 3 })]
+}
+
+test "comments that end in four timestamps add a last line, and change nothing else" (seed: u64) {
+  var rng = random.new(seed), plain = Archive.new(), saved = Archive.new(), counted = List<Int>()
+  exchanges = if rng.below(4) == 0 { [] } else { model.file_lines(model.full_rounds(seed, 1)) }
+  for i, line in exchanges {
+    plain.add_line(i + 1, line)
+    saved.add_line(i + 1, line)
+  }
+
+  for line in 100..100 + rng.below(8) {
+    words = List.filled_by(rng.below(7), _ => draw_word(edit rng))
+    spaced = words.map(word => gaps[rng.below(gaps.size)] + word.written).join("")
+    saved.add_line(line, "#{spaced}{["", " ", "\r", "\r\t"][rng.below(4)]}")
+    if words.last_items(4).count(word => word.is_timestamp) == 4 { counted.push(line) }
+  }
+
+  length: Minutes? = each(none, 1)
+  hide_confirmed = each(false, true)
+  last_line = counted.first().map(first => {
+    "Comments that end in four timestamps are skipped: {counted.size}, first at line {first}.\n"
+  })
+
+  expect report(saved, 100, length, hide_confirmed)
+    == report(plain, 100, length, hide_confirmed) + (last_line else "")
 }
