@@ -14,7 +14,7 @@ None.
 8. A server is called right only when a majority of monitors each made an exchange that's wholly inside the limit.
 9. Every dissenter is named, and a printed range holds all of the exact one.
 10. Every monitor with an exchange that wholly contradicts a server's verdict is named, once.
-11. No exchange is left out of a report without a word. One that's set aside always has its own note, even if its server is hidden. For a hidden server's other exchanges, that word is the line that counts the servers left out. A comment's text isn't an exchange.
+11. No exchange is left out of a report without a word. One that's set aside always has its own note, even if its server is hidden. For a hidden server's other exchanges, that word is the line that counts the servers left out. A comment's text isn't an exchange, but a comment that ends in four timestamps is counted in the last line.
 12. With periods, each exchange is judged in exactly one, and each judged period is in exactly one of its server's rows.
 13. A row says `wrong` or `right` only if, in every period from its From to its To, more than half of all that server's monitors show it.
 14. A monitor with an exchange that wholly contradicts its period's verdict is named, once for that server.
@@ -33,7 +33,7 @@ With periods, rules 4 to 10 hold of each period's exchanges, and a majority is o
 - Names are compared byte for byte. So `Alder` and `alder` are two servers, and so are two ways of encoding an accent.
 - A name with a control or invisible character is refused, such as a no-break space, a zero-width joiner, or a byte-order mark that isn't at the start of the file.
 - A line ends with LF or CR LF. A lone CR doesn't end one. White space, in a blank line, between fields or after a comment's CR, means spaces, tabs, form feeds and CRs.
-- A comment is skipped even if it ends in four timestamps, so that an exchange can be commented out. That includes one that `cat a b` joins to a last comment with no line end, and one that follows a form feed, U+0085 or U+2028 in a comment.
+- A comment's first field includes its `#`, so a `#` with no space before just four timestamps isn't counted as ending in four. A form feed, U+0085 or U+2028 doesn't end a comment, so an exchange after one is skipped and counted.
 - One malformed line stops the run, with no report, since leaving it out could change a majority.
 - Offsets are only known modulo 136 years, so a range is placed with its middle within 68 years of zero. The limit can be at most 10^12 ms, which is 31 years.
 - An offset within a network delay of 2^31 s (68 years) gets no more care. Rules 2 and 5 stop there, and README.md gives that limit.

@@ -15,6 +15,12 @@ Each line has a server, a monitor, and four NTP timestamps in hex: when the moni
 
     birch oslo ffffffff.feb851eb 00000000.020c49ba 00000000.020f9096 00000000.049eecbf
 
+**Joining two logs can lose an exchange.** If the first ends in a comment with no line end, the second's first exchange becomes part of that comment. That can't be told from an exchange that was commented out, so it's skipped. But each comment whose last four fields would each pass as a timestamp is counted. If there are any, this is the report's very last line, whatever the options, and even if there are no exchanges:
+
+    Comments that end in four timestamps are skipped: 2, first at line 2.
+
+Look at those comments, and put back any line end that's missing. One with more text after its timestamps isn't counted.
+
 The exit code is 0 whatever the verdicts, 1 for a malformed line, 2 for a bad option or an unreadable file, and 3 if the report can't be written.
 
 ## The report

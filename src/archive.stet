@@ -8,7 +8,12 @@ const max_name_bytes = 255
 
 pub data Record { line: Int, monitor: Text, exchange: Exchange }
 
-pub type Archive { pub readonly by_server: Map<Text, List<Record>> }
+pub type Archive {
+  pub readonly by_server: Map<Text, List<Record>>,
+
+  // The lines of the comments that end in four timestamps. Each may have swallowed an exchange.
+  pub readonly stamped_comments: List<Int> = [],
+}
   claim every _, records in @by_server { records.size > 0 }
 
   // The report repeats names, and pads every row to the longest, so a huge one would swamp it.
@@ -43,10 +48,23 @@ spec fn is_skipped(text: [u8]) -> Bool {
   text.trim().size == 0 or (is_comment(text) and not hides_text(text))
 }
 
+spec fn is_stamped(fields: [List<u8>]) -> Bool {
+  fields.size >= 4
+    and every i in fields.size - 4..fields.size { packed_timestamp(fields[i]) is not none }
+}
+
 pub fn Archive.add_line(edit self, line: Int, text: [u8]) {
-  claim if fails or is_skipped(text) { identical(self, old self) }
+  claim if fails { identical(self, old self) }
+  claim if is_skipped(text) { identical(@by_server, old @by_server) }
   claim if is_skipped(text) { succeeds }
   claim if is_comment(text) and hides_text(text) { fails }
+
+  // A comment that ends in four timestamps is recorded once, and no other line is.
+  claim if succeeds and is_comment(text) and is_stamped(text.trim().word_list()) {
+    @stamped_comments == old @stamped_comments + [line]
+  } else {
+    @stamped_comments == old @stamped_comments
+  }
 
   // Any other line is refused, or added under its own server and monitor. Nothing else changes.
   claim if succeeds and not is_skipped(text) {
@@ -73,6 +91,7 @@ pub fn Archive.add_line(edit self, line: Int, text: [u8]) {
   if content.starts_with("#") {
     // Trimming has removed any CR that comes before the `#`, or has only white space after it.
     if content.has('\r') { fail Problem.lone_cr }
+    if ends_in_four_timestamps(content) { @stamped_comments.push(line) }
     return
   }
 
@@ -88,6 +107,25 @@ pub fn Archive.add_line(edit self, line: Int, text: [u8]) {
 
   record = Record { line, monitor, exchange: Legacy.unpack(packed) }
   @by_server.get_or_insert(server, []).push(record)
+}
+
+// A comment can be of any length, so this keeps no list of its fields.
+fn ends_in_four_timestamps(comment: [u8]) -> Bool {
+  claim result == is_stamped(comment.word_list())
+
+  spec fields = comment.word_list()
+  spec var done = 0
+  var in_a_row = 0
+  for field in comment.words() {
+    invariant 0 <= in_a_row <= done <= fields.size and _rest.remaining() == fields[done..]
+    invariant every i in done - in_a_row..done { packed_timestamp(fields[i]) is not none }
+    invariant in_a_row == done or packed_timestamp(fields[done - in_a_row - 1]) is none
+
+    spec done += 1
+    in_a_row = if packed_timestamp(field) is none { 0 } else { in_a_row + 1 }
+  }
+
+  in_a_row >= 4
 }
 
 fn parse_name(field: [u8]) -> Str {

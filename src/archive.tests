@@ -20,6 +20,13 @@ test "blank lines and comments are skipped" {
   expect archive.by_server.is_empty()
 }
 
+test "a comment's first field includes its #, so that one is never a timestamp" {
+  var archive = Archive.new()
+  archive.add_line(1, "#00000007.00000008 {stamps}")
+  archive.add_line(2, "# 00000007.00000008 {stamps}")
+  expect archive.stamped_comments == [2]
+}
+
 test "a comment that goes on after a CR is refused" {
   var archive = Archive.new()
   expect archive.add_line(1, each("#\rx", " # a\r# b", "# a\r \r\tb\r", "#\r\u{a0}")) fails :lone_cr

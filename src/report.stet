@@ -26,6 +26,16 @@ pub fn report(
   length: Minutes? = none,
   hide_confirmed: Bool = false,
 ) -> Text {
+  var text = comparison(saved, limit, length, hide_confirmed)
+  if saved.stamped_comments.first() is some(line) {
+    which = "{saved.stamped_comments.size}, first at line {line}"
+    text.add("Comments that end in four timestamps are skipped: {which}.\n")
+  }
+
+  text
+}
+
+fn comparison(saved: Archive, limit: Limit, length: Minutes?, hide_confirmed: Bool) -> Text {
   if saved.by_server.is_empty() { return "There are no exchanges.\n" }
 
   var heading = "Offsets are in ms, and up to {limit} either way is allowed.\n"

@@ -43,6 +43,10 @@ awk '$2 == "m7" { $6 = "eeeb0000.00000000" } { print }' ordinary > broken
 tail -n 1 broken.out | grep -q '^1000 confirmed servers are left out'
 test "$(grep -c ', from m7, is set aside: ' broken.out)" = 10000
 
+# Every exchange is commented out.
+sed 's/^/#/' ordinary | "$PROGRAM" > comments.out
+tail -n 1 comments.out | grep -q ' four timestamps are skipped: 200000, first at line 1.$'
+
 # A report that can't be written isn't a success.
 if [ -w /dev/full ]; then
   code=0
