@@ -919,3 +919,17 @@ test "with periods and hiding, notes on exchanges stay and the comments come las
       == CommandResult { stdout }
   })
 }
+
+test "a character that shows as nothing can't give a monitor a second vote" with scenarios {
+  fast = "eeeb0a48.00000000 eeeb0a48.84000000 eeeb0a48.84000000 eeeb0a48.08000000"
+  exact = "eeeb0a48.00000000 eeeb0a48.04000000 eeeb0a48.04000000 eeeb0a48.08000000"
+  blank = each("\u{2800}", "\u{fff9}", "\u{fffa}", "\u{fffb}")
+  input = each(
+    "alder oslo {fast}\nalder oslo{blank} {fast}\nalder lima {exact}\n",
+    "alder oslo {exact}\nalder{blank} oslo {exact}\n",
+  )
+  with_tool(() => {
+    expect run_command("", input: input)
+      == refusal(2, "a name has to be UTF-8, with no control or invisible characters")
+  })
+}
