@@ -79,3 +79,29 @@ test "a name may be in any script, but may hide nothing" {
   archive.add_line(3, "{name} {name} {rest}")
   expect archive.by_server.has(name)
 }
+
+// The format characters that can be seen: signs that span digits, and joiners of hieroglyphs.
+fn is_visible_format(code: Int) -> Bool {
+  code is 0x600..=0x605 | 0x6dd | 0x70f | 0x890 | 0x891 | 0x8e2 | 0x110bd | 0x110cd
+    or code is 0x13430..=0x1343f
+}
+
+const braille_with_no_dots = 0x2800
+
+test "of all Unicode, a name may have just the characters that aren't blank or controls" {
+  var misjudged = List<Text>()
+  for code in 0..=0x10ffff {
+    c = Char.of(u32(code)) else continue
+    is_blank = match unicode.category(c) {
+      :private_use => continue  // Unicode doesn't say how these look.
+      :control | :space_separator | :line_separator | :paragraph_separator => true
+      :format => not is_visible_format(code)
+      else => unicode.is_default_ignorable(c) or code == braille_with_no_dots
+    }
+
+    is_refused = parse_name("oslo{c}").is_empty() catch _ { true }
+    if is_refused != is_blank { misjudged.push(code.hex(4)) }
+  }
+
+  expect misjudged == []
+}
