@@ -1,7 +1,7 @@
 # Notes
 
 ## Open questions
-None.
+- **Should a name be refused for other characters that some fonts draw as nothing?** U+FFFC, U+13441, U+16FE4 and U+1D159 are examples. The ticket names only U+2800 and U+FFF9 to U+FFFB, and has names that only look alike each vote. So today they're accepted, and a monitor whose name is also written with one votes twice.
 
 ## Rules that must always hold
 1. Shifting all four timestamps equally never changes the calculated offset, or whether the exchange is set aside, even across rollover. It can move the exchange to another period, and change whether it's noted as having a zero or straddling.
@@ -30,8 +30,7 @@ With periods, rules 4 to 10 hold of each period's exchanges, and a majority is o
 - `right` doesn't suppose a steady clock. So a steady server with only -200 to 60 ms and 50 to 300 ms is undecided.
 - A monitor whose exchanges were all set aside still counts in Of.
 - One exchange that nothing contradicts can make a vote. One of 200 to 450 ms, among many of -125 to 125 ms, counts as Out.
-- Names are compared byte for byte. So `Alder` and `alder` are two servers, and so are two ways of encoding an accent.
-- A name with a control or invisible character is refused, such as a no-break space, a zero-width joiner, or a byte-order mark that isn't at the start of the file.
+- A name with a control or invisible character is refused, such as a no-break space, a zero-width joiner, U+2800, U+FFF9 to U+FFFB, or a byte-order mark that isn't at the start of the file.
 - A line ends with LF or CR LF. A lone CR doesn't end one. White space, in a blank line, between fields or after a comment's CR, means spaces, tabs, form feeds and CRs.
 - A comment's first field includes its `#`, so a `#` with no space before just four timestamps isn't counted as ending in four. A form feed, U+0085 or U+2028 doesn't end a comment, so an exchange after one is skipped and counted.
 - One malformed line stops the run, with no report, since leaving it out could change a majority.

@@ -136,7 +136,10 @@ fn parse_name(field: [u8]) -> Str {
 }
 
 // With one of these, what looks like one server or monitor would be counted as two.
-fn is_invisible(c: Char) -> Bool { c.is_space() or unicode.is_default_ignorable(c) }
+fn is_invisible(c: Char) -> Bool {
+  // Unicode doesn't call the blank Braille pattern or the marks around an annotation ignorable.
+  c.is_space() or unicode.is_default_ignorable(c) or c is '\u{2800}' | '\u{fff9}'..='\u{fffb}'
+}
 
 // Returns the eight bytes of a timestamp such as eeeb0000.80000000.
 fn packed_timestamp(field: [u8]) -> List<u8>? {
