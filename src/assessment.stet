@@ -118,13 +118,18 @@ pub spec fn most_show(records: [Record], voters: Size, limit: Limit, side: Place
   2 * monitors(records).count(monitor => vote(records, monitor, limit) == side) > voters
 }
 
-// Each monitor has one view, however many exchanges it made, and nobody else has one. Its range,
-// vote and sightings come from all of its own possible exchanges, and from no others.
+spec fn count_showing_move(records: [Record]) -> Int {
+  monitors(records).count(monitor => ranges.show_move(evidence(records, monitor)))
+}
+
+// Each monitor has one view, however many exchanges it made, and nobody else has one. All that's in
+// it comes from all of its own possible exchanges, and from no others.
 spec fn are_views_of(views: [View], records: [Record], limit: Limit) -> Bool {
   is_permutation(views.map(view => view.monitor), monitors(records))
     and views.all(view => ranges.is_combination(view.range, evidence(records, view.monitor)))
     and views.all(view => view.vote == vote(records, view.monitor, limit))
     and views.all(view => view.sightings == seen_by(records, view.monitor, limit))
+    and views.all(view => view.shows_move == ranges.show_move(evidence(records, view.monitor)))
 }
 
 fn monitor_views(records: [Record], limit: Limit) -> List<View> {
@@ -153,6 +158,10 @@ fn monitor_views(records: [Record], limit: Limit) -> List<View> {
 
   prove every view in views { view.vote == vote(records, view.monitor, limit) }
   prove every view in views { view.sightings == seen_by(records, view.monitor, limit) }
+  prove every view in views {
+    view.shows_move == ranges.show_move(evidence(records, view.monitor))
+  }
+
   prove every view in views { records.any(record => record.monitor == view.monitor) }
   proof same_names(views.map(view => view.monitor), monitors(records))
   views
@@ -226,6 +235,10 @@ pub fn assess(records: [Record], limit: Limit, all_monitors: Size? = none) -> As
   claim votes.is_agreed_range(result.agreed, result.views, result.voters)
   claim votes.are_dissenters(result.dissenters, result.views, result.voters, result.agreed)
 
+  // A server has moved exactly when most of its monitors show that, and their number is correct.
+  claim (result.moved is not none) == (2 * count_showing_move(records) > result.voters)
+  claim if result.moved is some(showing) { showing == count_showing_move(records) }
+
   // The old verdict is what the old module said of all of the exchanges, with the same limit.
   claim any Legacy.judge(given, given_limit) returned answer {
     given == records.map(record => record.exchange)
@@ -290,12 +303,20 @@ pub fn assess(records: [Record], limit: Limit, all_monitors: Size? = none) -> As
     sound_monitors_are_not_named(result, records, limit, truth)
   }
 
+  // Nor can they have a steady clock said to have moved.
+  claim every truth: Offset {
+    if most_are_sound(records, result.voters, truth) { result.moved is none }
+  } by {
+    sound_monitors_show_no_move(records, truth)
+  }
+
   // The old module gets the impossible exchanges too, since it never set any aside.
   previous = Legacy.judge(records.map(record => record.exchange), limit)
   views = monitor_views(records, limit)
   voters = all_monitors else views.size
   proof votes_follow_exchanges(views, records, voters, limit, :outside)  // This decides `wrong`.
   proof votes_follow_exchanges(views, records, voters, limit, :inside)   // This decides `right`.
+  proof moves_follow_exchanges(views, records, limit)
   verdict = votes.verdict(views, voters)
   Assessment {
     previous,

@@ -51,6 +51,10 @@ pub fn Exchange.straddles_rollover(self) -> Bool {
 
 // NTP writes zero for "unknown". It's still measured as a time, or a shift could change an offset.
 pub fn Exchange.has_zero(self) -> Bool {
+  // The code and its claims both call this, so they would share a slip in it.
+  claim result
+    == (@monitor_sent == 0 or @server_received == 0 or @server_sent == 0 or @monitor_received == 0)
+
   [@monitor_sent, @server_received, @server_sent, @monitor_received].has(0)
 }
 

@@ -212,9 +212,19 @@ fn period_notes(dissenters: [history.Dissenter], length: Minutes) -> List<Note> 
   })
 }
 
-fn exchange_notes(records: [Record]) -> List<Note> { records.filter_map(exchange_note) }
+fn exchange_notes(records: [Record]) -> List<Note> {
+  // There's a note for each exchange that's set aside, of the kind that hiding keeps.
+  claim result.count(note => note.topic == :set_aside)
+    == records.count(record => record.exchange.measure() is :impossible(_))
+
+  records.filter_map(exchange_note)
+}
 
 fn exchange_note(record: Record) -> Note? {
+  claim (result?.topic == :set_aside) == (record.exchange.measure() is :impossible(_))
+  claim (result?.topic == :zero)
+    == (record.exchange.measure() is :possible(_) and record.exchange.has_zero())
+
   which = "line {record.line}, from {record.monitor},"
   if record.exchange.measure() is :impossible(flaw) {
     return Note { topic: :set_aside, text: "{which} is set aside: {flaw.message}" }

@@ -25,6 +25,25 @@ proof fn votes_follow_exchanges(
     == names.count(monitor => vote(records, monitor, limit) == side)
 }
 
+proof fn moves_follow_exchanges(views: [View], records: [Record], limit: Limit) {
+  require are_views_of(views, records, limit)
+
+  claim views.count(view => view.shows_move) == count_showing_move(records)
+
+  names = views.map(view => view.monitor)
+  prove views.count(view => view.shows_move)
+    == names.count(monitor => ranges.show_move(evidence(records, monitor)))
+}
+
+proof fn sound_monitors_show_no_move(records: [Record], truth: Offset) {
+  claim count_showing_move(records)
+    <= monitors(records).size - monitors(records).count(name => is_sound(records, name, truth))
+
+  prove every monitor in monitors(records) {
+    if is_sound(records, monitor, truth) { not ranges.show_move(evidence(records, monitor)) }
+  }
+}
+
 proof fn sound_views_are_right(
   views: [View],
   records: [Record],
