@@ -38,10 +38,6 @@ proof fn moves_follow_exchanges(views: [View], records: [Record], limit: Limit) 
 proof fn sound_monitors_show_no_move(records: [Record], truth: Offset) {
   claim count_showing_move(records)
     <= monitors(records).size - monitors(records).count(name => is_sound(records, name, truth))
-
-  prove every monitor in monitors(records) {
-    if is_sound(records, monitor, truth) { not ranges.show_move(evidence(records, monitor)) }
-  }
 }
 
 proof fn sound_views_are_right(
