@@ -1,5 +1,4 @@
 // Reads saved exchanges. Each line has a server, a monitor and four timestamps.
-import codec
 import unicode
 import ./exchanges { Exchange }
 import ./legacy { Legacy }
@@ -102,7 +101,7 @@ pub fn Archive.add_line(edit self, line: Int, text: [u8]) {
   monitor = parse_name(fields[1])
   var packed = List<u8>()
   for field in fields[2..] {
-    packed.append(packed_timestamp(field) else fail Problem.bad_timestamp)
+    packed.extend(packed_timestamp(field) else fail Problem.bad_timestamp)
   }
 
   record = Record { line, monitor, exchange: Legacy.unpack(packed) }
@@ -142,7 +141,9 @@ fn is_invisible(c: Char) -> Bool {
 }
 
 // Returns the eight bytes of a timestamp such as eeeb0000.80000000.
-fn packed_timestamp(field: [u8]) -> List<u8>? {
+fn packed_timestamp(field: [u8]) -> [u8; 8]? {
   if field.size != 17 or field[8] != '.' { return none }
-  (try codec.from_hex(field[..8])) + (try codec.from_hex(field[9..]))
+  seconds = try field[..8].parse_digits(16)
+  fraction = try field[9..].parse_digits(16)
+  ((u64(seconds) << 32) | u64(fraction)).be_bytes()
 }
