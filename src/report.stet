@@ -184,7 +184,7 @@ fn move_notes(judged: Assessment) -> List<Note> {
 fn dissent_notes(judged: Assessment) -> List<Note> {
   judged.dissenters
     .sorted_by(named => named.view.monitor[..])
-    .map(named => { Note { topic: :dissent, text: dissent_text(named) } })
+    .map(named => Note { topic: :dissent, text: dissent_text(named) })
 }
 
 fn dissent_text(named: Dissenter) -> Text {

@@ -11,7 +11,7 @@ pub data View {
   range: Range?,
   vote: Placement,
   sightings: List<Sighting>,
-  shows_move: Bool = false,  // Two of its exchanges have ranges that share no offset.
+  shows_move: Bool,  // Two of its exchanges have ranges that share no offset.
 }
 
 pub type Verdict = right | wrong | undecided

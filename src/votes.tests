@@ -15,6 +15,7 @@ fn panel(ends: [(Int, Int)]) -> List<View> {
       range,
       vote: side,
       sightings: [Sighting { line: i + 1, side }],
+      shows_move: false,
     }
   })
 }
@@ -37,7 +38,8 @@ test "monitors needn't agree on which way a server is wrong" {
 }
 
 test "a monitor with no range counts, but doesn't vote or dissent" {
-  views = panel([(3, 4)]) + [View { monitor: "mute", range: none, vote: :unsure, sightings: [] }]
+  mute = View { monitor: "mute", range: none, vote: :unsure, sightings: [], shows_move: false }
+  views = panel([(3, 4)]) + [mute]
   expect verdict(views, views.size) == :undecided and agreed_range(views, views.size) is none
   expect dissenters(views + panel([(3, 4)]), 3).is_empty()
 }
