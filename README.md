@@ -118,6 +118,7 @@ The proofs stop before anything is put into words, so the printed report is only
 **Reading a file**
 - Each line that isn't blank or a comment is either refused, or added once under its own server and monitor.
 - A comment is refused exactly when more than white space follows a CR after its `#`.
+- A comment that's skipped is recorded once, with its line, exactly when its last four fields would pass as timestamps. No other line is. What passes as a timestamp is only tested.
 - No name of over 255 bytes is accepted.
 - The report isn't written after a line is refused or a read fails.
 - No input makes the Stet code overflow or index out of range, short of a file with 2^63 lines.
@@ -125,6 +126,7 @@ The proofs stop before anything is put into words, so the printed report is only
 **One exchange**
 - Shifting all four timestamps equally never changes its range, or whether it's set aside, even across rollover.
 - If it's kept, it could have happened with any offset in its range.
+- The kind of note that's made for it is "set aside" exactly when it is, and "zero" exactly when it's kept and has a zero.
 - Its range is compared with the limit exactly. Rounding to microseconds gives the least range that holds the exact one.
 
 The next two suppose that its timestamps are exact, and that neither clock stepped or drifted during it. Otherwise even a real exchange can be set aside, or miss the true offset.
@@ -136,9 +138,10 @@ The next two suppose that its timestamps are exact, and that neither clock stepp
 - A monitor's range never loses a steady clock's offset, and its vote keeps the three promises under "A clock that moves".
 - A server is `wrong` exactly when more than half of its monitors count as Out, and `right` exactly when more than half count as In. Either way, more than half made an exchange that's wholly on that side.
 - The agreed range runs from the lowest offset that a majority allow to the highest.
+- A server is found to have moved exactly when more than half of its monitors each have two kept exchanges whose ranges share no offset, and their number is correct.
 - Every dissenter is named, as the right kind, and nobody else. A monitor with an exchange that wholly contradicts the verdict is named exactly once. If it dissents at times, its two counts and its first line are correct.
 - The old verdict is the C module's answer for all of the server's exchanges, with the same limit. The finding says "wrongly" exactly when that's the opposite of the new one, and "without proof" exactly when the new one is `undecided`.
-- While most monitors are sound, the rest can't bring about a false verdict, move the agreed range off the true offset, or have a sound one named. They can still widen that range, or leave the server `undecided`. A monitor is *sound* if the clock is steady, some of the monitor's exchanges are kept, and each of those holds the true offset.
+- While most monitors are sound, the rest can't bring about a false verdict, move the agreed range off the true offset, have the clock found to have moved, or have a sound one named. They can still widen that range, or leave the server `undecided`. A monitor is *sound* if the clock is steady, some of the monitor's exchanges are kept, and each of those holds the true offset.
 
 **One server, period by period**
 
@@ -158,11 +161,12 @@ Only the step that adds one server to the report is proved. That it's given the 
 - Either way, all of its findings are kept for the totals.
 
 ## What's only tested
-- The C module, turning hex into timestamps, and that a line is refused only if it's malformed.
-- The options, the exit codes, and that each of a file's lines is passed on with its number. Drawn files that mix LF, CR LF and CR have to be refused, or have each exchange reported.
-- The report's text. Its rows, notes and totals are compared with a plain model's (src/model.tests), on drawn files that mix three servers and five monitors, with impossible exchanges, rollovers and ties to the tick. Printed ranges of any size are read back, and have to hold the exact ones. The table's padding is checked only on fixed files.
+- The C module, turning hex into timestamps, and that a line is refused only if it's malformed. Each Unicode character but those for private use is tried in a name.
+- The options, the exit codes, and that each of a file's lines is passed on with its number. Drawn files that mix LF, CR LF and CR have to be refused, or have each exchange reported. Drawn logs that are joined at a comment have to have the lost exchange counted.
+- The report's text. Its rows, notes and totals are compared with a plain model's (src/model.tests), on drawn files that mix three servers and five monitors, with impossible exchanges, rollovers, zeros, moves and ties to the tick. Printed ranges of any size are read back, and have to hold the exact ones. The table's padding is checked only on fixed files.
 - With periods: each period's old average, old verdict and finding, that a row goes on for as long as it can, its exact figures, just who dissents, the numbers and time in each note, and the totals. Those are compared with the model's too, on files that span eight minutes around the rollover. Other dates are checked on fixed files, and test/periods.sh checks that empty periods and absent monitors don't slow it down.
-- With `--hide-confirmed`: the whole report, with and without periods. It has to be the model's full report, with the hidden lines struck out and their servers counted.
+- With `--hide-confirmed`: the whole report, with and without periods. It has to be the model's full report, with the hidden lines struck out and their servers counted. Under any options, each exchange that's set aside has to have its note.
+- The last line, on comments that end in four timestamps. Drawn comments have to add it, under any options, and change nothing else.
 
 Three million exchanges, for 5,000 servers with 100 monitors each, took 6 s and 320 MB. One server with 40,000 monitors took 0.13 s.
 
