@@ -15,7 +15,7 @@ Each line has a server, a monitor, and four NTP timestamps in hex: when the moni
 
     birch oslo ffffffff.feb851eb 00000000.020c49ba 00000000.020f9096 00000000.049eecbf
 
-A name with a control or invisible character is refused. Otherwise names are compared byte for byte. **Names that only look alike, or differ in case, are different names, and each votes.** That includes two ways of encoding an accent.
+A name with a control or invisible character is refused. Otherwise names are compared byte for byte. **Names that only look alike, or differ in case, are different names, and each votes.** That includes two ways of encoding an accent, and characters such as U+FFFC that only some fonts draw as nothing.
 
 **Joining two logs can lose an exchange.** If the first ends in a comment with no line end, the second's first exchange becomes part of that comment. That can't be told from an exchange that was commented out, so it's skipped. But each comment whose last four fields would each pass as a timestamp is counted. If there are any, this is the report's very last line, whatever the options, and even if there are no exchanges:
 
