@@ -2,72 +2,65 @@
 import server/scenarios { CommandResult, run_command }
 import ./model { Trips }
 
+with scenarios
+
 const sample: [u8] = embed "../sample/pool.txt"
 const sample_report: [u8] = embed "../sample/report.txt"
 const morning: [u8] = embed "../sample/morning.txt"
 
 fn text_of(bytes: [u8]) -> Str { bytes.utf8() else panic("the samples are UTF-8") }
 
-fn with_tool(scene: fn()) {
-  scenarios.run(main, autostart: false, files: [("pool.txt", text_of(sample))], scene)
-}
-
-test "the sample's report, from a file or from standard input" with scenarios {
-  with_tool(() => {
-    expected = CommandResult { stdout: text_of(sample_report) }
-    expect run_command("pool.txt") == expected
-    expect run_command("", input: text_of(sample).replace("\n", "\r\n")) == expected
+// Runs the command on a new machine, whose one file, pool.txt, holds `pool`.
+fn run(arguments: Str, input: Str = "", pool: Str = text_of(sample)) -> CommandResult {
+  var ran = CommandResult {}
+  scenarios.run(main, autostart: false, files: [("pool.txt", pool)], () => {
+    ran = run_command(arguments, input: input)
   })
+
+  ran
 }
 
-test "the limit applies to both the old verdict and the new" with scenarios {
-  with_tool(() => {
-    expect run_command("--limit-ms 300 pool.txt").stdout.ends_with(
-      "0 wrongly accepted, 1 wrongly rejected, 0 accepted without proof, 0 rejected without proof, 4 confirmed.\n"
-    )
-    expect run_command("--limit-ms -1 pool.txt").exit_code == 2
-    expect run_command("--limit-ms 1000000000001 pool.txt").exit_code == 2
-  })
+test "the sample's report, from a file or from standard input" {
+  expected = CommandResult { stdout: text_of(sample_report) }
+  expect run("pool.txt") == expected
+  expect run("", text_of(sample).replace("\n", "\r\n")) == expected
 }
 
-test "a bad line or a missing file stops the run, with no report" with scenarios {
-  with_tool(() => {
-    expect run_command("", input: "# saved\n\ntick oslo\n") == CommandResult {
-      exit_code: 1,
-      stderr: "offset-check: line 3: expected a server, a monitor and four timestamps\n",
-    }
-
-    expect run_command("x")
-      == CommandResult { exit_code: 2, stderr: "offset-check: \"x\": no such file or folder\n" }
-  })
+test "the limit applies to both the old verdict and the new" {
+  expect run("--limit-ms 300 pool.txt").stdout.ends_with(
+    "0 wrongly accepted, 1 wrongly rejected, 0 accepted without proof, 0 rejected without proof, 4 confirmed.\n"
+  )
+  expect run("--limit-ms -1 pool.txt").exit_code == 2
+  expect run("--limit-ms 1000000000001 pool.txt").exit_code == 2
 }
 
-test "the command prints the model's report for a mixed file" (trips: Trips, limit: u8)
-    with scenarios {
-  with_tool(() => {
-    ran = run_command("--limit-ms {limit}", input: model.file_lines(trips).join("\n"))
-    expect ran.exit_code == 0 and ran.stderr == ""
-    expect model.unpadded_lines(ran.stdout) == model.report_lines(trips, limit)
-  })
+test "a bad line or a missing file stops the run, with no report" {
+  expect run("", "# saved\n\ntick oslo\n") == CommandResult {
+    exit_code: 1,
+    stderr: "offset-check: line 3: expected a server, a monitor and four timestamps\n",
+  }
+
+  expect run("x")
+    == CommandResult { exit_code: 2, stderr: "offset-check: \"x\": no such file or folder\n" }
 }
 
-test "an invisible character can't split a server, and leave one monitor to condemn it"
-    with scenarios {
+test "the command prints the model's report for a mixed file" (trips: Trips, limit: u8) {
+  ran = run("--limit-ms {limit}", model.file_lines(trips).join("\n"))
+  expect ran.exit_code == 0 and ran.stderr == ""
+  expect model.unpadded_lines(ran.stdout) == model.report_lines(trips, limit)
+}
+
+test "an invisible character can't split a server, and leave one monitor to condemn it" {
   // A byte-order mark, as joining two files can leave, and three kinds of space.
   hidden = each("\u{feff}", "\u{200b}", "\u{a0}", "\u{3000}")
   fast = "00000001.00000000 00000001.80000000 00000001.80000000 00000001.00000000"
   exact = "00000001.00000000 00000001.00000000 00000001.00000000 00000001.00000000"
-  with_tool(() => {
-    ran = run_command(
-      "",
-      input: "tick oslo {fast}\n{hidden}tick lima {exact}\n{hidden}tick pune {exact}\n",
-    )
-    expect ran.exit_code == 1 and ran.stdout == ""
-    expect ran.stderr.starts_with("offset-check: line 2: a name ")
-  })
+  ran = run("", "tick oslo {fast}\n{hidden}tick lima {exact}\n{hidden}tick pune {exact}\n")
+  expect ran.exit_code == 1 and ran.stdout == ""
+  expect ran.stderr.starts_with("offset-check: line 2: a name ")
 }
 
-test "a monitor that only once places a right server outside is named" with scenarios {
+test "a monitor that only once places a right server outside is named" {
   input = """
     alder oslo eeeb0000.00000000 eeeb0000.04000000 eeeb0000.04000000 eeeb0000.08000000
     alder lima eeeb0010.00000000 eeeb0010.04000000 eeeb0010.04000000 eeeb0010.08000000
@@ -86,12 +79,10 @@ test "a monitor that only once places a right server outside is named" with scen
     1 server: 0 wrongly accepted, 1 wrongly rejected, 0 accepted without proof, 0 rejected without proof, 0 confirmed.
 
     """
-  with_tool(() => {
-    expect run_command("", input: input) == CommandResult { stdout }
-  })
+  expect run("", input) == CommandResult { stdout }
 }
 
-test "both kinds of dissent are sorted together, and count no impossible exchange" with scenarios {
+test "both kinds of dissent are sorted together, and count no impossible exchange" {
   input = """
     # birch is fast
     birch oslo eeeb0010.00000000 eeeb0010.70000000 eeeb0010.70000000 eeeb0010.10000000
@@ -118,12 +109,10 @@ test "both kinds of dissent are sorted together, and count no impossible exchang
     1 server: 0 wrongly accepted, 0 wrongly rejected, 0 accepted without proof, 0 rejected without proof, 1 confirmed.
 
     """
-  with_tool(() => {
-    expect run_command("", input: input) == CommandResult { stdout }
-  })
+  expect run("", input) == CommandResult { stdout }
 }
 
-test "dissent at times starts one tick past the limit, and needs a verdict" with scenarios {
+test "dissent at times starts one tick past the limit, and needs a verdict" {
   input = """
     cedar oslo eeeb0000.00000000 eeeb0000.04000000 eeeb0000.04000000 eeeb0000.08000000
     cedar lima eeeb0010.00000000 eeeb0010.04000000 eeeb0010.04000000 eeeb0010.08000000
@@ -149,9 +138,7 @@ test "dissent at times starts one tick past the limit, and needs a verdict" with
     2 servers: 0 wrongly accepted, 0 wrongly rejected, 0 accepted without proof, 1 rejected without proof, 1 confirmed.
 
     """
-  with_tool(() => {
-    expect run_command("--limit-ms 125", input: input) == CommandResult { stdout }
-  })
+  expect run("--limit-ms 125", input) == CommandResult { stdout }
 }
 
 const good_stamps = "eeeb0000.00000000 eeeb0000.04000000 eeeb0000.04000000 eeeb0000.08000000"
@@ -160,14 +147,12 @@ fn refusal(line: Int, message: Str) -> CommandResult {
   CommandResult { exit_code: 1, stderr: "offset-check: line {line}: {message}\n" }
 }
 
-test "a comment can't hide the exchanges of a file whose lines end in CR" with scenarios {
-  with_tool(() => {
-    expect run_command("", input: "# oslo's log\ralder oslo {good_stamps}\r")
-      == refusal(1, "a comment goes on after a CR, but lines have to end with LF or CR LF")
-  })
+test "a comment can't hide the exchanges of a file whose lines end in CR" {
+  expect run("", "# oslo's log\ralder oslo {good_stamps}\r")
+    == refusal(1, "a comment goes on after a CR, but lines have to end with LF or CR LF")
 }
 
-test "a comment may have a CR that only white space follows" with scenarios {
+test "a comment may have a CR that only white space follows" {
   input = "# one\r\n# two\r \r\nalder oslo {good_stamps}\r\n# end\r"
   stdout = """
     Offsets are in ms, and up to 100 either way is allowed.
@@ -178,9 +163,7 @@ test "a comment may have a CR that only white space follows" with scenarios {
     1 server: 0 wrongly accepted, 0 wrongly rejected, 0 accepted without proof, 0 rejected without proof, 1 confirmed.
 
     """
-  with_tool(() => {
-    expect run_command("", input: input) == CommandResult { stdout }
-  })
+  expect run("", input) == CommandResult { stdout }
 }
 
 type Content = blank | comment | exchange
@@ -214,50 +197,41 @@ fn log_of(lines: [Line], prefix: Str) -> (Text, List<Text>) {
   (input, servers)
 }
 
-test "however its lines end, a file is refused or each exchange is reported" (lines: Lines)
-    with scenarios {
+test "however its lines end, a file is refused or each exchange is reported" (lines: Lines) {
   (input, servers) = log_of(lines, "server")
-  with_tool(() => {
-    ran = run_command("", input: input)
-    if ran.exit_code == 0 {
-      expect servers.all(server => ran.stdout.contains("\n{server} "))
-    } else {
-      expect lines.any(line => line.ending == :cr)
-      expect ran.exit_code == 1
-        and ran.stdout == ""
-        and ran.stderr.starts_with("offset-check: line ")
-    }
-  })
+  ran = run("", input)
+  if ran.exit_code == 0 {
+    expect servers.all(server => ran.stdout.contains("\n{server} "))
+  } else {
+    expect lines.any(line => line.ending == :cr)
+    expect ran.exit_code == 1 and ran.stdout == "" and ran.stderr.starts_with("offset-check: line ")
+  }
 }
 
 test "joining a log to a comment with no line end loses no exchange without a word" (
   first: Lines,
   second: Lines,
-) with scenarios {
+) {
   (head, early) = log_of(first, "early")
   (tail, late) = log_of(second, "late")
-  with_tool(() => {
-    ran = run_command("", input: "{head}# the end{tail}")
-    if ran.exit_code == 0 {
-      lost = (early + late).count(server => not ran.stdout.contains("\n{server} "))
-      word = "skipped: {lost}, first at line {head.count("\n") + 1}.\n"
-      expect if lost == 0 { not ran.stdout.contains("skipped") } else { ran.stdout.ends_with(word) }
-    } else {
-      expect (first + second).any(line => line.ending == :cr)
-      expect ran.exit_code == 1 and ran.stdout == ""
-    }
-  })
+  ran = run("", "{head}# the end{tail}")
+  if ran.exit_code == 0 {
+    lost = (early + late).count(server => not ran.stdout.contains("\n{server} "))
+    word = "skipped: {lost}, first at line {head.count("\n") + 1}.\n"
+    expect if lost == 0 { not ran.stdout.contains("skipped") } else { ran.stdout.ends_with(word) }
+  } else {
+    expect (first + second).any(line => line.ending == :cr)
+    expect ran.exit_code == 1 and ran.stdout == ""
+  }
 }
 
-test "a name of over 255 bytes is refused" with scenarios {
+test "a name of over 255 bytes is refused" {
   names = each("{"a".repeat(256)} oslo", "alder {"é".repeat(128)}", "{"a".repeat(100_000)} oslo")
-  with_tool(() => {
-    expect run_command("", input: "alder oslo {good_stamps}\n{names} {good_stamps}\n")
-      == refusal(2, "a name can have at most 255 bytes")
-  })
+  expect run("", "alder oslo {good_stamps}\n{names} {good_stamps}\n")
+    == refusal(2, "a name can have at most 255 bytes")
 }
 
-test "names of 255 bytes are accepted" with scenarios {
+test "names of 255 bytes are accepted" {
   server = "a".repeat(255)
   input = "{server} {"m".repeat(255)} {good_stamps}\n"
   stdout = """
@@ -269,12 +243,10 @@ test "names of 255 bytes are accepted" with scenarios {
     1 server: 0 wrongly accepted, 0 wrongly rejected, 0 accepted without proof, 0 rejected without proof, 1 confirmed.
 
     """
-  with_tool(() => {
-    expect run_command("", input: input) == CommandResult { stdout }
-  })
+  expect run("", input) == CommandResult { stdout }
 }
 
-test "periods show when a clock went wrong" with scenarios {
+test "periods show when a clock went wrong" {
   input = """
     alder oslo eeeb0a48.00000000 eeeb0a48.04000000 eeeb0a48.04000000 eeeb0a48.08000000
     alder lima eeeb0ef8.00000000 eeeb0ef8.04000000 eeeb0ef8.04000000 eeeb0ef8.08000000
@@ -303,12 +275,10 @@ test "periods show when a clock went wrong" with scenarios {
     4 periods: 0 wrongly accepted, 0 wrongly rejected, 0 accepted without proof, 0 rejected without proof, 4 confirmed.
 
     """
-  with_tool(() => {
-    expect run_command("--period-minutes 60", input: input) == CommandResult { stdout }
-  })
+  expect run("--period-minutes 60", input) == CommandResult { stdout }
 }
 
-test "absent monitors count in Of, and an empty period ends a row" with scenarios {
+test "absent monitors count in Of, and an empty period ends a row" {
   input = """
     birch oslo eeeb253c.00000000 eeeb253d.04000000 eeeb253d.04000000 eeeb253c.08000000
     birch lima eeeb2578.00000000 eeeb2579.04000000 eeeb2579.04000000 eeeb2578.08000000
@@ -339,13 +309,10 @@ test "absent monitors count in Of, and an empty period ends a row" with scenario
     7 periods: 0 wrongly accepted, 0 wrongly rejected, 2 accepted without proof, 1 rejected without proof, 4 confirmed.
 
     """
-  with_tool(() => {
-    scenarios.write_file("pool.txt", input)
-    expect run_command("--period-minutes 60 pool.txt") == CommandResult { stdout }
-  })
+  expect run("--period-minutes 60 pool.txt", pool: input) == CommandResult { stdout }
 }
 
-test "the first timestamp picks the period, to the tick" with scenarios {
+test "the first timestamp picks the period, to the tick" {
   input = """
     alder oslo eeeb0b74.00000000 eeeb0b75.04000000 eeeb0b75.04000000 eeeb0b74.08000000
     alder oslo eeeb0b73.ffffffff eeeb0b74.03ffffff eeeb0b74.03ffffff eeeb0b74.07ffffff
@@ -365,12 +332,10 @@ test "the first timestamp picks the period, to the tick" with scenarios {
     3 periods: 0 wrongly accepted, 0 wrongly rejected, 0 accepted without proof, 0 rejected without proof, 3 confirmed.
 
     """
-  with_tool(() => {
-    expect run_command("--period-minutes 15", input: input) == CommandResult { stdout }
-  })
+  expect run("--period-minutes 15", input) == CommandResult { stdout }
 }
 
-test "periods run straight across the rollover" with scenarios {
+test "periods run straight across the rollover" {
   input = """
     alder oslo 00000036.00000000 00000036.04000000 00000036.04000000 00000036.08000000
     alder oslo ffffffff.fe000000 00000000.02000000 00000000.02000000 00000000.06000000
@@ -397,12 +362,10 @@ test "periods run straight across the rollover" with scenarios {
     4 periods: 0 wrongly accepted, 1 wrongly rejected, 1 accepted without proof, 0 rejected without proof, 2 confirmed.
 
     """
-  with_tool(() => {
-    expect run_command("--period-minutes 1", input: input) == CommandResult { stdout }
-  })
+  expect run("--period-minutes 1", input) == CommandResult { stdout }
 }
 
-test "a dissenter has one note, which counts its periods" with scenarios {
+test "a dissenter has one note, which counts its periods" {
   input = """
     alder oslo eeeb3478.00000000 eeeb3478.04000000 eeeb3478.04000000 eeeb3478.08000000
     alder lima eeeb36d0.00000000 eeeb36d0.04000000 eeeb36d0.04000000 eeeb36d0.08000000
@@ -434,12 +397,10 @@ test "a dissenter has one note, which counts its periods" with scenarios {
     4 periods: 0 wrongly accepted, 2 wrongly rejected, 0 accepted without proof, 0 rejected without proof, 2 confirmed.
 
     """
-  with_tool(() => {
-    expect run_command("--period-minutes 60", input: input) == CommandResult { stdout }
-  })
+  expect run("--period-minutes 60", input) == CommandResult { stdout }
 }
 
-test "a row sums up its periods" with scenarios {
+test "a row sums up its periods" {
   input = """
     alder oslo eeeb2668.00000000 eeeb2668.84000000 eeeb2668.84000000 eeeb2668.08000000
     alder lima eeeb28c0.00000000 eeeb28c0.84000000 eeeb28c0.84000000 eeeb28c0.08000000
@@ -473,13 +434,10 @@ test "a row sums up its periods" with scenarios {
     7 periods: 0 wrongly accepted, 1 wrongly rejected, 0 accepted without proof, 0 rejected without proof, 6 confirmed.
 
     """
-  with_tool(() => {
-    expect run_command("--period-minutes 60 --limit-ms 300", input: input)
-      == CommandResult { stdout }
-  })
+  expect run("--period-minutes 60 --limit-ms 300", input) == CommandResult { stdout }
 }
 
-test "periods are counted from 1900, and run from 1968 to 2104" with scenarios {
+test "periods are counted from 1900, and run from 1968 to 2104" {
   input = """
     alder oslo 7fffffff.f0000000 7fffffff.f0000000 7fffffff.f0000000 7fffffff.f0000000
     alder oslo 80000000.00000000 80000000.00000000 80000000.00000000 80000000.00000000
@@ -501,30 +459,24 @@ test "periods are counted from 1900, and run from 1968 to 2104" with scenarios {
     4 periods: 0 wrongly accepted, 0 wrongly rejected, 0 accepted without proof, 0 rejected without proof, 4 confirmed.
 
     """
-  with_tool(() => {
-    expect run_command("--period-minutes 7", input: input) == CommandResult { stdout }
-  })
+  expect run("--period-minutes 7", input) == CommandResult { stdout }
 }
 
-test "a period lasts from 1 to 44640 minutes" with scenarios {
-  with_tool(() => {
-    for bad in ["0", "-1", "44641", "1.5", "1h", "99999999999999999999", ""] {
-      ran = run_command("--period-minutes {bad}", input: "alder oslo {good_stamps}\n")
-      expect ran.exit_code == 2 and ran.stdout == "" and ran.stderr.contains("--period-minutes")
-    }
+test "a period lasts from 1 to 44640 minutes" {
+  for bad in ["0", "-1", "44641", "1.5", "1h", "99999999999999999999", ""] {
+    ran = run("--period-minutes {bad}", "alder oslo {good_stamps}\n")
+    expect ran.exit_code == 2 and ran.stdout == "" and ran.stderr.contains("--period-minutes")
+  }
 
-    expect run_command("--period-minutes 44640 pool.txt").stdout
-      .contains("\nEach period lasts 44640 min, and times are UTC.\n")
-  })
+  expect run("--period-minutes 44640 pool.txt").stdout
+    .contains("\nEach period lasts 44640 min, and times are UTC.\n")
 }
 
-test "periods change nothing for a malformed line, or a file with no exchanges" with scenarios {
-  with_tool(() => {
-    expect run_command("--period-minutes 60", input: "alder oslo {good_stamps}\nalder\n")
-      == refusal(2, "expected a server, a monitor and four timestamps")
-    expect run_command("--period-minutes 60", input: "# nothing yet\n")
-      == CommandResult { stdout: "There are no exchanges.\n" }
-  })
+test "periods change nothing for a malformed line, or a file with no exchanges" {
+  expect run("--period-minutes 60", "alder oslo {good_stamps}\nalder\n")
+    == refusal(2, "expected a server, a monitor and four timestamps")
+  expect run("--period-minutes 60", "# nothing yet\n")
+    == CommandResult { stdout: "There are no exchanges.\n" }
 }
 
 const mostly_confirmed = """
@@ -541,7 +493,7 @@ const mostly_confirmed = """
 
   """
 
-test "confirmed servers are hidden, right or wrong, and the columns fit the rest" with scenarios {
+test "confirmed servers are hidden, right or wrong, and the columns fit the rest" {
   stdout = """
     Offsets are in ms, and up to 100 either way is allowed.
 
@@ -556,12 +508,10 @@ test "confirmed servers are hidden, right or wrong, and the columns fit the rest
     3 confirmed servers are left out of the table.
 
     """
-  with_tool(() => {
-    expect run_command("--hide-confirmed", input: mostly_confirmed) == CommandResult { stdout }
-  })
+  expect run("--hide-confirmed", mostly_confirmed) == CommandResult { stdout }
 }
 
-test "the limit decides which servers are confirmed, and so hidden" with scenarios {
+test "the limit decides which servers are confirmed, and so hidden" {
   stdout = """
     Offsets are in ms, and up to 130 either way is allowed.
 
@@ -576,13 +526,11 @@ test "the limit decides which servers are confirmed, and so hidden" with scenari
     3 confirmed servers are left out of the table.
 
     """
-  with_tool(() => {
-    scenarios.write_file("pool.txt", mostly_confirmed)
-    expect run_command("--hide-confirmed --limit-ms 130 pool.txt") == CommandResult { stdout }
-  })
+  expect run("--hide-confirmed --limit-ms 130 pool.txt", pool: mostly_confirmed)
+    == CommandResult { stdout }
 }
 
-test "the table goes altogether if every server is hidden" with scenarios {
+test "the table goes altogether if every server is hidden" {
   input = """
     alder oslo eeeb0a48.00000000 eeeb0a48.04000000 eeeb0a48.04000000 eeeb0a48.08000000
     alder lima eeeb0a48.00000000 eeeb0a48.04000000 eeeb0a48.04000000 eeeb0a48.08000000
@@ -597,12 +545,10 @@ test "the table goes altogether if every server is hidden" with scenarios {
     2 confirmed servers are left out of the table.
 
     """
-  with_tool(() => {
-    expect run_command("--hide-confirmed", input: input) == CommandResult { stdout }
-  })
+  expect run("--hide-confirmed", input) == CommandResult { stdout }
 }
 
-test "hidden servers are counted even if there are none" with scenarios {
+test "hidden servers are counted even if there are none" {
   input = """
     hazel oslo eeeb0a48.00000000 eeeb0a48.1c000000 eeeb0a48.1c000000 eeeb0a48.08000000
     hazel lima eeeb0a48.00000000 eeeb0a48.1c000000 eeeb0a48.1c000000 eeeb0a48.08000000
@@ -618,12 +564,10 @@ test "hidden servers are counted even if there are none" with scenarios {
     0 confirmed servers are left out of the table.
 
     """
-  with_tool(() => {
-    expect run_command("--hide-confirmed", input: input) == CommandResult { stdout }
-  })
+  expect run("--hide-confirmed", input) == CommandResult { stdout }
 }
 
-test "a hidden server's notes on straddling go with it" with scenarios {
+test "a hidden server's notes on straddling go with it" {
   input = """
     birch oslo ffffffff.fc000000 00000000.00000000 00000000.00000000 00000000.04000000
     birch lima ffffffff.fc000000 00000000.00000000 00000000.00000000 00000000.04000000
@@ -644,12 +588,10 @@ test "a hidden server's notes on straddling go with it" with scenarios {
     1 confirmed server is left out of the table.
 
     """
-  with_tool(() => {
-    expect run_command("--hide-confirmed", input: input) == CommandResult { stdout }
-  })
+  expect run("--hide-confirmed", input) == CommandResult { stdout }
 }
 
-test "with periods, a server is hidden only if all its rows are confirmed" with scenarios {
+test "with periods, a server is hidden only if all its rows are confirmed" {
   input = """
     alder oslo eeeb0a48.00000000 eeeb0a48.04000000 eeeb0a48.04000000 eeeb0a48.08000000
     alder lima eeeb0a48.00000000 eeeb0a48.04000000 eeeb0a48.04000000 eeeb0a48.08000000
@@ -679,36 +621,29 @@ test "with periods, a server is hidden only if all its rows are confirmed" with 
     1 confirmed server is left out of the table.
 
     """
-  with_tool(() => {
-    expect run_command("--hide-confirmed --period-minutes 60", input: input)
-      == CommandResult { stdout }
-  })
+  expect run("--hide-confirmed --period-minutes 60", input) == CommandResult { stdout }
 }
 
-test "hiding changes nothing for a malformed line, or a file with no exchanges" with scenarios {
+test "hiding changes nothing for a malformed line, or a file with no exchanges" {
   input = """
     alder oslo eeeb0a48.00000000 eeeb0a48.04000000 eeeb0a48.04000000 eeeb0a48.08000000
     alder lima eeeb0a48.00000000 eeeb0a48.04000000 eeeb0a48.04000000 eeeb0a48.08000000
     alder cork eeeb0a48.00000000
 
     """
-  with_tool(() => {
-    expect run_command("--hide-confirmed", input: input)
-      == refusal(3, "expected a server, a monitor and four timestamps")
-    expect run_command("--hide-confirmed", input: "# nothing yet\n")
-      == CommandResult { stdout: "There are no exchanges.\n" }
-  })
+  expect run("--hide-confirmed", input)
+    == refusal(3, "expected a server, a monitor and four timestamps")
+  expect run("--hide-confirmed", "# nothing yet\n")
+    == CommandResult { stdout: "There are no exchanges.\n" }
 }
 
-test "--hide-confirmed is in the help, and takes no value" with scenarios {
-  with_tool(() => {
-    expect run_command("--help").stdout.contains("--hide-confirmed    leave out servers ")
-    ran = run_command("--hide-confirmed=1 pool.txt")
-    expect ran.exit_code == 2 and ran.stdout == "" and ran.stderr.contains("--hide-confirmed")
-  })
+test "--hide-confirmed is in the help, and takes no value" {
+  expect run("--help").stdout.contains("--hide-confirmed    leave out servers ")
+  ran = run("--hide-confirmed=1 pool.txt")
+  expect ran.exit_code == 2 and ran.stdout == "" and ran.stderr.contains("--hide-confirmed")
 }
 
-test "a hidden server's dissenter is still named" with scenarios {
+test "a hidden server's dissenter is still named" {
   stdout = """
     Offsets are in ms, and up to 100 either way is allowed.
 
@@ -726,12 +661,10 @@ test "a hidden server's dissenter is still named" with scenarios {
     1 confirmed server is left out of the table.
 
     """
-  with_tool(() => {
-    expect run_command("--hide-confirmed pool.txt") == CommandResult { stdout }
-  })
+  expect run("--hide-confirmed pool.txt") == CommandResult { stdout }
 }
 
-test "a period's dissenter is still named when the whole table is gone" with scenarios {
+test "a period's dissenter is still named when the whole table is gone" {
   stdout = """
     Offsets are in ms, and up to 100 either way is allowed.
     Each period lasts 60 min, and times are UTC.
@@ -743,14 +676,10 @@ test "a period's dissenter is still named when the whole table is gone" with sce
     1 confirmed server is left out of the table.
 
     """
-  with_tool(() => {
-    expect run_command("--hide-confirmed --period-minutes 60", input: text_of(morning))
-      == CommandResult { stdout }
-  })
+  expect run("--hide-confirmed --period-minutes 60", text_of(morning)) == CommandResult { stdout }
 }
 
-test "an offset is said to have moved if most monitors show it, and not if ranges touch"
-    with scenarios {
+test "an offset is said to have moved if most monitors show it, and not if ranges touch" {
   input = """
     alder oslo eeeb0a48.00000000 eeeb0a48.04000000 eeeb0a48.04000000 eeeb0a48.08000000
     alder lima eeeb0a48.00000000 eeeb0a48.04000000 eeeb0a48.04000000 eeeb0a48.08000000
@@ -783,12 +712,10 @@ test "an offset is said to have moved if most monitors show it, and not if range
     3 servers: 0 wrongly accepted, 1 wrongly rejected, 0 accepted without proof, 1 rejected without proof, 1 confirmed.
 
     """
-  with_tool(() => {
-    expect run_command("", input: input) == CommandResult { stdout }
-  })
+  expect run("", input) == CommandResult { stdout }
 }
 
-test "a timestamp of zero is noted as such, unless its exchange is set aside" with scenarios {
+test "a timestamp of zero is noted as such, unless its exchange is set aside" {
   input = """
     alder oslo eeeb0a48.00000000 00000000.00000000 00000000.00000000 eeeb0a48.08000000
     birch oslo eeeb0a48.00000000 eeeb0a48.04000000 eeeb0a48.04000000 eeeb0a48.08000000
@@ -814,13 +741,10 @@ test "a timestamp of zero is noted as such, unless its exchange is set aside" wi
     4 servers: 0 wrongly accepted, 2 wrongly rejected, 0 accepted without proof, 1 rejected without proof, 1 confirmed.
 
     """
-  with_tool(() => {
-    expect run_command("", input: input) == CommandResult { stdout }
-  })
+  expect run("", input) == CommandResult { stdout }
 }
 
-test "a hidden server keeps its notes on impossible exchanges, zeros and dissenters"
-    with scenarios {
+test "a hidden server keeps its notes on impossible exchanges, zeros and dissenters" {
   input = """
     alder oslo eeeb0a48.00000000 eeeb0a48.04000000 eeeb0a48.04000000 eeeb0a48.08000000
     alder lima eeeb0a48.00000000 eeeb0a48.04000000 eeeb0a48.04000000 eeeb0a48.08000000
@@ -846,12 +770,10 @@ test "a hidden server keeps its notes on impossible exchanges, zeros and dissent
     4 confirmed servers are left out of the table.
 
     """
-  with_tool(() => {
-    expect run_command("--hide-confirmed", input: input) == CommandResult { stdout }
-  })
+  expect run("--hide-confirmed", input) == CommandResult { stdout }
 }
 
-test "the last line counts the comments that end in four timestamps" with scenarios {
+test "the last line counts the comments that end in four timestamps" {
   input = """
     alder oslo eeeb0a48.00000000 eeeb0a48.04000000 eeeb0a48.04000000 eeeb0a48.08000000
     # end of oslo's logalder lima eeeb0a48.00000000 eeeb0a48.84000000 eeeb0a48.84000000 eeeb0a48.08000000
@@ -870,12 +792,10 @@ test "the last line counts the comments that end in four timestamps" with scenar
     Comments that end in four timestamps are skipped: 2, first at line 2.
 
     """
-  with_tool(() => {
-    expect run_command("", input: input) == CommandResult { stdout }
-  })
+  expect run("", input) == CommandResult { stdout }
 }
 
-test "such a comment is counted even if there are no exchanges" with scenarios {
+test "such a comment is counted even if there are no exchanges" {
   input = """
     # nothing yetalder oslo eeeb0a48.00000000 eeeb0a48.04000000 eeeb0a48.04000000 eeeb0a48.08000000
 
@@ -885,12 +805,10 @@ test "such a comment is counted even if there are no exchanges" with scenarios {
     Comments that end in four timestamps are skipped: 1, first at line 1.
 
     """
-  with_tool(() => {
-    expect run_command("", input: input) == CommandResult { stdout }
-  })
+  expect run("", input) == CommandResult { stdout }
 }
 
-test "with periods and hiding, notes on exchanges stay and the comments come last" with scenarios {
+test "with periods and hiding, notes on exchanges stay and the comments come last" {
   input = """
     alder oslo eeeb0a48.00000000 eeeb0a48.04000000 eeeb0a48.04000000 eeeb0a48.08000000
     alder lima eeeb0a48.00000000 eeeb0a48.04000000 eeeb0a48.04000000 eeeb0a48.08000000
@@ -914,13 +832,10 @@ test "with periods and hiding, notes on exchanges stay and the comments come las
     Comments that end in four timestamps are skipped: 1, first at line 7.
 
     """
-  with_tool(() => {
-    expect run_command("--hide-confirmed --period-minutes 60", input: input)
-      == CommandResult { stdout }
-  })
+  expect run("--hide-confirmed --period-minutes 60", input) == CommandResult { stdout }
 }
 
-test "a character that shows as nothing can't give a monitor a second vote" with scenarios {
+test "a character that shows as nothing can't give a monitor a second vote" {
   fast = "eeeb0a48.00000000 eeeb0a48.84000000 eeeb0a48.84000000 eeeb0a48.08000000"
   exact = "eeeb0a48.00000000 eeeb0a48.04000000 eeeb0a48.04000000 eeeb0a48.08000000"
   blank = each("\u{2800}", "\u{fff9}", "\u{fffa}", "\u{fffb}")
@@ -928,8 +843,6 @@ test "a character that shows as nothing can't give a monitor a second vote" with
     "alder oslo {fast}\nalder oslo{blank} {fast}\nalder lima {exact}\n",
     "alder oslo {exact}\nalder{blank} oslo {exact}\n",
   )
-  with_tool(() => {
-    expect run_command("", input: input)
-      == refusal(2, "a name has to be UTF-8, with no control or invisible characters")
-  })
+  expect run("", input)
+    == refusal(2, "a name has to be UTF-8, with no control or invisible characters")
 }
