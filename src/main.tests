@@ -1,6 +1,8 @@
-// These tests run the real main, and the real C module, on a simulated machine.
+// These tests run the real main, and the real C module, on a simulated machine. The ones here are
+// about the command as a whole, and end_to_end/ has a file for each other subject.
 import server/scenarios { CommandResult, run_command }
 import ./model { Trips }
+import ./stamps { exact }
 
 with scenarios
 
@@ -11,13 +13,17 @@ const morning: [u8] = embed "../sample/morning.txt"
 fn text_of(bytes: [u8]) -> Str { bytes.utf8() else panic("the samples are UTF-8") }
 
 // Runs the command on a new machine, whose one file, pool.txt, holds `pool`.
-fn run(arguments: Str, input: Str = "", pool: Str = text_of(sample)) -> CommandResult {
+pub fn run(arguments: Str, input: Str = "", pool: Str = text_of(sample)) -> CommandResult {
   var ran = CommandResult {}
   scenarios.run(main, autostart: false, files: [("pool.txt", pool)], () => {
     ran = run_command(arguments, input: input)
   })
 
   ran
+}
+
+pub fn refusal(line: Int, message: Str) -> CommandResult {
+  CommandResult { exit_code: 1, stderr: "offset-check: line {line}: {message}\n" }
 }
 
 test "the sample's report, from a file or from standard input" {
@@ -48,16 +54,6 @@ test "the command prints the model's report for a mixed file" (trips: Trips, lim
   ran = run("--limit-ms {limit}", model.file_lines(trips).join("\n"))
   expect ran.exit_code == 0 and ran.stderr == ""
   expect model.unpadded_lines(ran.stdout) == model.report_lines(trips, limit)
-}
-
-test "an invisible character can't split a server, and leave one monitor to condemn it" {
-  // A byte-order mark, as joining two files can leave, and three kinds of space.
-  hidden = each("\u{feff}", "\u{200b}", "\u{a0}", "\u{3000}")
-  fast = "00000001.00000000 00000001.80000000 00000001.80000000 00000001.00000000"
-  exact = "00000001.00000000 00000001.00000000 00000001.00000000 00000001.00000000"
-  ran = run("", "tick oslo {fast}\n{hidden}tick lima {exact}\n{hidden}tick pune {exact}\n")
-  expect ran.exit_code == 1 and ran.stdout == ""
-  expect ran.stderr.starts_with("offset-check: line 2: a name ")
 }
 
 test "a monitor that only once places a right server outside is named" {
@@ -141,19 +137,13 @@ test "dissent at times starts one tick past the limit, and needs a verdict" {
   expect run("--limit-ms 125", input) == CommandResult { stdout }
 }
 
-const good_stamps = "eeeb0000.00000000 eeeb0000.04000000 eeeb0000.04000000 eeeb0000.08000000"
-
-fn refusal(line: Int, message: Str) -> CommandResult {
-  CommandResult { exit_code: 1, stderr: "offset-check: line {line}: {message}\n" }
-}
-
 test "a comment can't hide the exchanges of a file whose lines end in CR" {
-  expect run("", "# oslo's log\ralder oslo {good_stamps}\r")
+  expect run("", "# oslo's log\ralder oslo {exact}\r")
     == refusal(1, "a comment goes on after a CR, but lines have to end with LF or CR LF")
 }
 
 test "a comment may have a CR that only white space follows" {
-  input = "# one\r\n# two\r \r\nalder oslo {good_stamps}\r\n# end\r"
+  input = "# one\r\n# two\r \r\nalder oslo {exact}\r\n# end\r"
   stdout = """
     Offsets are in ms, and up to 100 either way is allowed.
 
@@ -186,7 +176,7 @@ fn log_of(lines: [Line], prefix: Str) -> (Text, List<Text>) {
       :blank => {}
       :comment => input.add("# saved")
       :exchange => {
-        input.add("{prefix}{i} oslo {good_stamps}")
+        input.add("{prefix}{i} oslo {exact}")
         servers.push("{prefix}{i}")
       }
     }
@@ -223,27 +213,6 @@ test "joining a log to a comment with no line end loses no exchange without a wo
     expect (first + second).any(line => line.ending == :cr)
     expect ran.exit_code == 1 and ran.stdout == ""
   }
-}
-
-test "a name of over 255 bytes is refused" {
-  names = each("{"a".repeat(256)} oslo", "alder {"é".repeat(128)}", "{"a".repeat(100_000)} oslo")
-  expect run("", "alder oslo {good_stamps}\n{names} {good_stamps}\n")
-    == refusal(2, "a name can have at most 255 bytes")
-}
-
-test "names of 255 bytes are accepted" {
-  server = "a".repeat(255)
-  input = "{server} {"m".repeat(255)} {good_stamps}\n"
-  stdout = """
-    Offsets are in ms, and up to 100 either way is allowed.
-
-    {"Server".pad_end(255)}  Old average  Old           Agreed offset  In  Out  Of  New    Finding
-    {server}            0  accepted  -15.625 to 15.625   1    0   1  right  confirmed
-
-    1 server: 0 wrongly accepted, 0 wrongly rejected, 0 accepted without proof, 0 rejected without proof, 1 confirmed.
-
-    """
-  expect run("", input) == CommandResult { stdout }
 }
 
 test "periods show when a clock went wrong" {
@@ -464,7 +433,7 @@ test "periods are counted from 1900, and run from 1968 to 2104" {
 
 test "a period lasts from 1 to 44640 minutes" {
   for bad in ["0", "-1", "44641", "1.5", "1h", "99999999999999999999", ""] {
-    ran = run("--period-minutes {bad}", "alder oslo {good_stamps}\n")
+    ran = run("--period-minutes {bad}", "alder oslo {exact}\n")
     expect ran.exit_code == 2 and ran.stdout == "" and ran.stderr.contains("--period-minutes")
   }
 
@@ -473,7 +442,7 @@ test "a period lasts from 1 to 44640 minutes" {
 }
 
 test "periods change nothing for a malformed line, or a file with no exchanges" {
-  expect run("--period-minutes 60", "alder oslo {good_stamps}\nalder\n")
+  expect run("--period-minutes 60", "alder oslo {exact}\nalder\n")
     == refusal(2, "expected a server, a monitor and four timestamps")
   expect run("--period-minutes 60", "# nothing yet\n")
     == CommandResult { stdout: "There are no exchanges.\n" }
@@ -833,16 +802,4 @@ test "with periods and hiding, notes on exchanges stay and the comments come las
 
     """
   expect run("--hide-confirmed --period-minutes 60", input) == CommandResult { stdout }
-}
-
-test "a character that shows as nothing can't give a monitor a second vote" {
-  fast = "eeeb0a48.00000000 eeeb0a48.84000000 eeeb0a48.84000000 eeeb0a48.08000000"
-  exact = "eeeb0a48.00000000 eeeb0a48.04000000 eeeb0a48.04000000 eeeb0a48.08000000"
-  blank = each("\u{2800}", "\u{fff9}", "\u{fffa}", "\u{fffb}")
-  input = each(
-    "alder oslo {fast}\nalder oslo{blank} {fast}\nalder lima {exact}\n",
-    "alder oslo {exact}\nalder{blank} oslo {exact}\n",
-  )
-  expect run("", input)
-    == refusal(2, "a name has to be UTF-8, with no control or invisible characters")
 }
