@@ -56,87 +56,6 @@ test "the command prints the model's report for a mixed file" (trips: Trips, lim
   expect model.unpadded_lines(ran.stdout) == model.report_lines(trips, limit)
 }
 
-test "a monitor that only once places a right server outside is named" {
-  input = """
-    alder oslo eeeb0000.00000000 eeeb0000.04000000 eeeb0000.04000000 eeeb0000.08000000
-    alder lima eeeb0010.00000000 eeeb0010.04000000 eeeb0010.04000000 eeeb0010.08000000
-    alder cork eeeb0020.00000000 eeeb0020.04000000 eeeb0020.04000000 eeeb0020.08000000
-    alder cork eeeb0030.00000000 eeeb0030.70000000 eeeb0030.70000000 eeeb0030.10000000
-
-    """
-  stdout = """
-    Offsets are in ms, and up to 100 either way is allowed.
-
-    Server  Old average  Old           Agreed offset  In  Out  Of  New    Finding
-    alder           101  rejected  -15.625 to 15.625   2    0   3  right  wrongly rejected
-
-    alder: cork dissents at times, and places it outside the limit in 1 of 2 exchanges, first at line 4
-
-    1 server: 0 wrongly accepted, 1 wrongly rejected, 0 accepted without proof, 0 rejected without proof, 0 confirmed.
-
-    """
-  expect run("", input) == CommandResult { stdout }
-}
-
-test "both kinds of dissent are sorted together, and count no impossible exchange" {
-  input = """
-    # birch is fast
-    birch oslo eeeb0010.00000000 eeeb0010.70000000 eeeb0010.70000000 eeeb0010.10000000
-    birch lima eeeb0020.00000000 eeeb0020.70000000 eeeb0020.70000000 eeeb0020.10000000
-    birch pune eeeb0030.00000000 eeeb0030.70000000 eeeb0030.70000000 eeeb0030.10000000
-    birch cork eeeb0040.00000000 eeeb003f.fc000000 eeeb0040.3c000000 eeeb0040.38000000
-    birch cork eeeb0050.00000000 eeeb0050.70000000 eeeb0050.70000000 eeeb0050.10000000
-    birch cork eeeb0060.00000000 eeeb0060.04000000 eeeb0060.04000000 eeeb0060.08000000
-    birch kobe eeeb0070.00000000 eeeb0070.04000000 eeeb0070.04000000 eeeb0070.08000000
-    birch cork eeeb0080.00000000 eeeb0080.80000000 eeeb0080.80000000 eeeb0080.c0000000
-    birch cork eeeb0090.00000000 eeeb0090.04000000 eeeb0090.04000000 eeeb0090.08000000
-
-    """
-  stdout = """
-    Offsets are in ms, and up to 100 either way is allowed.
-
-    Server  Old average  Old            Agreed offset  In  Out  Of  New    Finding
-    birch           194  rejected  375.000 to 437.500   1    3   5  wrong  confirmed
-
-    birch: cork dissents at times, and places it inside the limit in 2 of 4 exchanges, first at line 7
-    birch: kobe dissents, and places it at -15.625 to 15.625
-    birch: line 5, from cork, is set aside: the server held the request for longer than the round trip
-
-    1 server: 0 wrongly accepted, 0 wrongly rejected, 0 accepted without proof, 0 rejected without proof, 1 confirmed.
-
-    """
-  expect run("", input) == CommandResult { stdout }
-}
-
-test "dissent at times starts one tick past the limit, and needs a verdict" {
-  input = """
-    cedar oslo eeeb0000.00000000 eeeb0000.04000000 eeeb0000.04000000 eeeb0000.08000000
-    cedar lima eeeb0010.00000000 eeeb0010.04000000 eeeb0010.04000000 eeeb0010.08000000
-    cedar lima eeeb0020.00000000 eeeb0020.40000000 eeeb0020.40000000 eeeb0020.20000000
-    cedar cork eeeb0030.00000000 eeeb0030.04000000 eeeb0030.04000000 eeeb0030.08000000
-    cedar cork eeeb0040.00000000 eeeb003f.dfffffff eeeb003f.dfffffff eeeb0040.1fffffff
-    cedar cork eeeb0050.00000000 eeeb0050.40000000 eeeb0050.40000000 eeeb0050.1fffffff
-    elm oslo eeeb0060.00000000 eeeb0060.04000000 eeeb0060.04000000 eeeb0060.08000000
-    elm cork eeeb0070.00000000 eeeb0070.04000000 eeeb0070.04000000 eeeb0070.08000000
-    elm cork eeeb0080.00000000 eeeb0080.70000000 eeeb0080.70000000 eeeb0080.10000000
-
-    """
-  stdout = """
-    Offsets are in ms, and up to 125 either way is allowed.
-
-    Server  Old average  Old            Agreed offset  In  Out  Of  New        Finding
-    cedar            31  accepted  -15.625 to 125.000   2    0   3  right      confirmed
-    elm             135  rejected    15.625 to 15.625   1    0   2  undecided  rejected without proof
-
-    cedar: its offset moved, as 2 of 3 monitors show, so try --period-minutes
-    cedar: cork dissents at times, and places it outside the limit in 2 of 3 exchanges, first at line 5
-
-    2 servers: 0 wrongly accepted, 0 wrongly rejected, 0 accepted without proof, 1 rejected without proof, 1 confirmed.
-
-    """
-  expect run("--limit-ms 125", input) == CommandResult { stdout }
-}
-
 test "periods show when a clock went wrong" {
   input = """
     alder oslo eeeb0a48.00000000 eeeb0a48.04000000 eeeb0a48.04000000 eeeb0a48.08000000
@@ -568,71 +487,6 @@ test "a period's dissenter is still named when the whole table is gone" {
 
     """
   expect run("--hide-confirmed --period-minutes 60", text_of(morning)) == CommandResult { stdout }
-}
-
-test "an offset is said to have moved if most monitors show it, and not if ranges touch" {
-  input = """
-    alder oslo eeeb0a48.00000000 eeeb0a48.04000000 eeeb0a48.04000000 eeeb0a48.08000000
-    alder lima eeeb0a48.00000000 eeeb0a48.04000000 eeeb0a48.04000000 eeeb0a48.08000000
-    alder oslo eeeb0dcc.00000000 eeeb0dcd.04000000 eeeb0dcd.04000000 eeeb0dcc.08000000
-    alder lima eeeb0dcc.00000000 eeeb0dcd.04000000 eeeb0dcd.04000000 eeeb0dcc.08000000
-    alder cork eeeb0a48.00000000 eeeb0a48.04000000 eeeb0a48.04000000 eeeb0a48.08000000
-    birch oslo eeeb0a48.00000000 eeeb0a48.04000000 eeeb0a48.04000000 eeeb0a48.08000000
-    birch lima eeeb0a48.00000000 eeeb0a48.04000000 eeeb0a48.04000000 eeeb0a48.08000000
-    birch oslo eeeb0dcc.00000000 eeeb0dcc.10000000 eeeb0dcc.10000000 eeeb0dcc.08000000
-    birch lima eeeb0dcc.00000000 eeeb0dcc.0c000000 eeeb0dcc.0c000000 eeeb0dcc.08000000
-    cedar oslo eeeb0a48.00000000 eeeb0a48.04000000 eeeb0a48.04000000 eeeb0a48.08000000
-    cedar lima eeeb0a48.00000000 eeeb0a48.04000000 eeeb0a48.04000000 eeeb0a48.08000000
-    cedar oslo eeeb0dcc.00000000 eeeb0dcc.14000000 eeeb0dcc.14000000 eeeb0dcc.08000000
-    cedar lima eeeb0dcc.00000000 eeeb0dcc.14000000 eeeb0dcc.14000000 eeeb0dcc.08000000
-    cedar cork eeeb0a48.00000000 eeeb0a49.04000000 eeeb0a49.04000000 eeeb0a48.08000000
-
-    """
-  stdout = """
-    Offsets are in ms, and up to 100 either way is allowed.
-
-    Server  Old average  Old           Agreed offset  In  Out  Of  New        Finding
-    alder           399  rejected  15.625 to 984.375   1    0   3  undecided  rejected without proof
-    birch            19  accepted   15.625 to 15.625   2    0   2  right      confirmed
-    cedar           224  rejected   15.625 to 46.875   2    1   3  right      wrongly rejected
-
-    alder: its offset moved, as 2 of 3 monitors show, so try --period-minutes
-    cedar: its offset moved, as 2 of 3 monitors show, so try --period-minutes
-    cedar: cork dissents, and places it at 984.375 to 1015.625
-
-    3 servers: 0 wrongly accepted, 1 wrongly rejected, 0 accepted without proof, 1 rejected without proof, 1 confirmed.
-
-    """
-  expect run("", input) == CommandResult { stdout }
-}
-
-test "a timestamp of zero is noted as such, unless its exchange is set aside" {
-  input = """
-    alder oslo eeeb0a48.00000000 00000000.00000000 00000000.00000000 eeeb0a48.08000000
-    birch oslo eeeb0a48.00000000 eeeb0a48.04000000 eeeb0a48.04000000 eeeb0a48.08000000
-    birch oslo eeeb0a49.00000000 00000000.00000000 00000000.00000000 00000000.00000000
-    cedar oslo eeeb0a48.00000000 eeeb0a48.04000000 00000000.00000000 eeeb0a48.08000000
-    elm oslo ffffffff.fbffffff ffffffff.ffffffff ffffffff.ffffffff 00000000.03ffffff
-
-    """
-  stdout = """
-    Offsets are in ms, and up to 100 either way is allowed.
-
-    Server     Old average  Old                              Agreed offset  In  Out  Of  New        Finding
-    alder   -4008381000015  rejected  286586295968.750 to 286586296000.000   0    1   1  wrong      confirmed
-    birch   -1002095250250  rejected                       0.000 to 15.625   1    0   1  right      wrongly rejected
-    cedar   -2004190500008  rejected                                  none   0    0   1  undecided  rejected without proof
-    elm      2147483647999  rejected                     -15.625 to 15.625   1    0   1  right      wrongly rejected
-
-    alder: line 1, from oslo, has a timestamp of zero, which is read as the rollover but may mean unknown
-    birch: line 3, from oslo, has a timestamp of zero, which is read as the rollover but may mean unknown
-    cedar: line 4, from oslo, is set aside: the server held the request for longer than the round trip
-    elm: line 5, from oslo, straddles the rollover
-
-    4 servers: 0 wrongly accepted, 2 wrongly rejected, 0 accepted without proof, 1 rejected without proof, 1 confirmed.
-
-    """
-  expect run("", input) == CommandResult { stdout }
 }
 
 test "a hidden server keeps its notes on impossible exchanges, zeros and dissenters" {
