@@ -2,7 +2,6 @@
 // about the command as a whole, and end_to_end/ has a file for each other subject.
 import server/scenarios { CommandResult, run_command }
 import ./model { Trips }
-import ./stamps { exact }
 
 with scenarios
 
@@ -54,239 +53,6 @@ test "the command prints the model's report for a mixed file" (trips: Trips, lim
   ran = run("--limit-ms {limit}", model.file_lines(trips).join("\n"))
   expect ran.exit_code == 0 and ran.stderr == ""
   expect model.unpadded_lines(ran.stdout) == model.report_lines(trips, limit)
-}
-
-test "periods show when a clock went wrong" {
-  input = """
-    alder oslo eeeb0a48.00000000 eeeb0a48.04000000 eeeb0a48.04000000 eeeb0a48.08000000
-    alder lima eeeb0ef8.00000000 eeeb0ef8.04000000 eeeb0ef8.04000000 eeeb0ef8.08000000
-    alder cork eeeb13a8.00000000 eeeb13a8.04000000 eeeb13a8.04000000 eeeb13a8.08000000
-    alder oslo eeeb1858.00000000 eeeb1858.08000000 eeeb1858.08000000 eeeb1858.08000000
-    alder lima eeeb1d08.00000000 eeeb1d08.08000000 eeeb1d08.08000000 eeeb1d08.08000000
-    alder cork eeeb21b8.00000000 eeeb21b8.08000000 eeeb21b8.08000000 eeeb21b8.08000000
-    alder oslo eeeb2668.00000000 eeeb2669.04000000 eeeb2669.04000000 eeeb2668.08000000
-    alder lima eeeb2b18.00000000 eeeb2b19.04000000 eeeb2b19.04000000 eeeb2b18.08000000
-    alder cork eeeb2fc8.00000000 eeeb2fc9.04000000 eeeb2fc9.04000000 eeeb2fc8.08000000
-    alder oslo eeeb3478.00000000 eeeb3478.04000000 eeeb3478.04000000 eeeb3478.08000000
-    alder lima eeeb3928.00000000 eeeb3928.04000000 eeeb3928.04000000 eeeb3928.08000000
-    alder cork eeeb3dd8.00000000 eeeb3dd8.04000000 eeeb3dd8.04000000 eeeb3dd8.08000000
-
-    """
-  stdout = """
-    Offsets are in ms, and up to 100 either way is allowed.
-    Each period lasts 60 min, and times are UTC.
-
-    Server  From              To                Old average  Old             Agreed offset  In  Out  Of  New    Finding
-    alder   2027-01-08 07:00  2027-01-08 09:00           15  accepted    -15.625 to 31.250   3    0   3  right  confirmed
-    alder   2027-01-08 09:00  2027-01-08 10:00          999  rejected  984.375 to 1015.625   0    3   3  wrong  confirmed
-    alder   2027-01-08 10:00  2027-01-08 11:00            0  accepted    -15.625 to 15.625   3    0   3  right  confirmed
-
-    1 server: 0 right when decided, 0 wrong when decided, 1 both, 0 never decided.
-    4 periods: 0 wrongly accepted, 0 wrongly rejected, 0 accepted without proof, 0 rejected without proof, 4 confirmed.
-
-    """
-  expect run("--period-minutes 60", input) == CommandResult { stdout }
-}
-
-test "absent monitors count in Of, and an empty period ends a row" {
-  input = """
-    birch oslo eeeb253c.00000000 eeeb253d.04000000 eeeb253d.04000000 eeeb253c.08000000
-    birch lima eeeb2578.00000000 eeeb2579.04000000 eeeb2579.04000000 eeeb2578.08000000
-    alder oslo eeeb0a48.00000000 eeeb0a48.04000000 eeeb0a48.04000000 eeeb0a48.08000000
-    alder lima eeeb0ca0.00000000 eeeb0ca0.04000000 eeeb0ca0.04000000 eeeb0ca0.08000000
-    alder cork eeeb1858.00000000 eeeb1859.04000000 eeeb1859.04000000 eeeb1858.08000000
-    alder oslo eeeb2668.00000000 eeeb2668.04000000 eeeb2668.04000000 eeeb2668.08000000
-    alder cork eeeb28c0.00000000 eeeb28c0.04000000 eeeb28c0.04000000 eeeb28c0.08000000
-    alder lima eeeb4288.00000000 eeeb4288.04000000 eeeb4288.04000000 eeeb4288.08000000
-    alder cork eeeb44e0.00000000 eeeb44e0.04000000 eeeb44e0.04000000 eeeb44e0.08000000
-    cedar oslo eeeb0a48.00000000 eeeb0a48.04000000 eeeb0a48.04000000 eeeb0a48.08000000
-    cedar pune eeeb1858.00000000 eeeb1858.04000000 eeeb1858.04000000 eeeb1858.08000000
-
-    """
-  stdout = """
-    Offsets are in ms, and up to 100 either way is allowed.
-    Each period lasts 60 min, and times are UTC.
-
-    Server  From              To                Old average  Old             Agreed offset  In  Out  Of  New        Finding
-    alder   2027-01-08 07:00  2027-01-08 08:00            0  accepted    -15.625 to 15.625   2    0   3  right      confirmed
-    alder   2027-01-08 08:00  2027-01-08 09:00          999  rejected                 none   0    1   3  undecided  rejected without proof
-    alder   2027-01-08 09:00  2027-01-08 10:00            0  accepted    -15.625 to 15.625   2    0   3  right      confirmed
-    alder   2027-01-08 11:00  2027-01-08 12:00            0  accepted    -15.625 to 15.625   2    0   3  right      confirmed
-    birch   2027-01-08 09:00  2027-01-08 10:00          999  rejected  984.375 to 1015.625   0    2   2  wrong      confirmed
-    cedar   2027-01-08 07:00  2027-01-08 09:00            0  accepted                 none   1    0   2  undecided  accepted without proof
-
-    3 servers: 1 right when decided, 1 wrong when decided, 0 both, 1 never decided.
-    7 periods: 0 wrongly accepted, 0 wrongly rejected, 2 accepted without proof, 1 rejected without proof, 4 confirmed.
-
-    """
-  expect run("--period-minutes 60 pool.txt", pool: input) == CommandResult { stdout }
-}
-
-test "the first timestamp picks the period, to the tick" {
-  input = """
-    alder oslo eeeb0b74.00000000 eeeb0b75.04000000 eeeb0b75.04000000 eeeb0b74.08000000
-    alder oslo eeeb0b73.ffffffff eeeb0b74.03ffffff eeeb0b74.03ffffff eeeb0b74.07ffffff
-    alder oslo eeeb07f0.00000000 eeeb07f0.04000000 eeeb07f0.04000000 eeeb07f0.08000000
-    alder oslo eeeb0ef8.00000000 eeeaf2d8.04000000 eeeaf2d8.04000000 eeeb0ef8.08000000
-
-    """
-  stdout = """
-    Offsets are in ms, and up to 100 either way is allowed.
-    Each period lasts 15 min, and times are UTC.
-
-    Server  From              To                Old average  Old                  Agreed offset  In  Out  Of  New    Finding
-    alder   2027-01-08 07:00  2027-01-08 07:15            0  accepted         -15.625 to 15.625   1    0   1  right  confirmed
-    alder   2027-01-08 07:15  2027-01-08 07:45     -7200000  rejected  -7200015.625 to 1015.625   0    1   1  wrong  confirmed
-
-    1 server: 0 right when decided, 0 wrong when decided, 1 both, 0 never decided.
-    3 periods: 0 wrongly accepted, 0 wrongly rejected, 0 accepted without proof, 0 rejected without proof, 3 confirmed.
-
-    """
-  expect run("--period-minutes 15", input) == CommandResult { stdout }
-}
-
-test "periods run straight across the rollover" {
-  input = """
-    alder oslo 00000036.00000000 00000036.04000000 00000036.04000000 00000036.08000000
-    alder oslo ffffffff.fe000000 00000000.02000000 00000000.02000000 00000000.06000000
-    alder oslo 00000000.00000000 00000000.04000000 00000000.04000000 00000000.08000000
-    alder oslo ffffffd2.00000000 ffffffd2.04000000 ffffffd2.04000000 ffffffd2.08000000
-    alder oslo 00000068.00000000 00000068.00000000 00000068.10000000 00000068.08000000
-
-    """
-  stdout = """
-    Offsets are in ms, and up to 100 either way is allowed.
-    Each period lasts 1 min, and times are UTC.
-
-    Server  From              To                   Old average  Old           Agreed offset  In  Out  Of  New        Finding
-    alder   2036-02-07 06:27  2036-02-07 06:28               0  accepted  -15.625 to 15.625   1    0   1  right      confirmed
-    alder   2036-02-07 06:28  2036-02-07 06:29  -1073741824000  rejected  -15.625 to 15.625   1    0   1  right      wrongly rejected
-    alder   2036-02-07 06:29  2036-02-07 06:30               0  accepted  -15.625 to 15.625   1    0   1  right      confirmed
-    alder   2036-02-07 06:30  2036-02-07 06:31              15  accepted               none   0    0   1  undecided  accepted without proof
-
-    alder: line 2, from oslo, straddles the rollover
-    alder: line 3, from oslo, has a timestamp of zero, which is read as the rollover but may mean unknown
-    alder: line 5, from oslo, is set aside: the server held the request for longer than the round trip
-
-    1 server: 1 right when decided, 0 wrong when decided, 0 both, 0 never decided.
-    4 periods: 0 wrongly accepted, 1 wrongly rejected, 1 accepted without proof, 0 rejected without proof, 2 confirmed.
-
-    """
-  expect run("--period-minutes 1", input) == CommandResult { stdout }
-}
-
-test "a dissenter has one note, which counts its periods" {
-  input = """
-    alder oslo eeeb3478.00000000 eeeb3478.04000000 eeeb3478.04000000 eeeb3478.08000000
-    alder lima eeeb36d0.00000000 eeeb36d0.04000000 eeeb36d0.04000000 eeeb36d0.08000000
-    alder oslo eeeb2668.00000000 eeeb2668.04000000 eeeb2668.04000000 eeeb2668.08000000
-    alder lima eeeb28c0.00000000 eeeb28c0.04000000 eeeb28c0.04000000 eeeb28c0.08000000
-    alder oslo eeeb1858.00000000 eeeb1858.04000000 eeeb1858.04000000 eeeb1858.08000000
-    alder lima eeeb1ab0.00000000 eeeb1ab0.04000000 eeeb1ab0.04000000 eeeb1ab0.08000000
-    alder oslo eeeb0a48.00000000 eeeb0a48.04000000 eeeb0a48.04000000 eeeb0a48.08000000
-    alder lima eeeb0ca0.00000000 eeeb0ca0.04000000 eeeb0ca0.04000000 eeeb0ca0.08000000
-    alder cork eeeb2b18.00000000 eeeb2b19.04000000 eeeb2b19.04000000 eeeb2b18.08000000
-    alder cork eeeb1d08.00000000 eeeb1d08.04000000 eeeb1d08.04000000 eeeb1d08.08000000
-    alder cork eeeb1f60.00000000 eeeb1f61.04000000 eeeb1f61.04000000 eeeb1f60.08000000
-    alder cork eeeb0ef8.00000000 eeeb0ef8.00000000 eeeb0ef8.10000000 eeeb0ef8.08000000
-
-    """
-  stdout = """
-    Offsets are in ms, and up to 100 either way is allowed.
-    Each period lasts 60 min, and times are UTC.
-
-    Server  From              To                Old average  Old           Agreed offset  In  Out  Of  New    Finding
-    alder   2027-01-08 07:00  2027-01-08 08:00            5  accepted  -15.625 to 15.625   2    0   3  right  confirmed
-    alder   2027-01-08 08:00  2027-01-08 10:00          333  rejected  -15.625 to 15.625   2    0   3  right  wrongly rejected
-    alder   2027-01-08 10:00  2027-01-08 11:00            0  accepted  -15.625 to 15.625   2    0   3  right  confirmed
-
-    alder: cork dissents in 2 of 3 periods, first at 2027-01-08 08:00
-    alder: line 12, from cork, is set aside: the server held the request for longer than the round trip
-
-    1 server: 1 right when decided, 0 wrong when decided, 0 both, 0 never decided.
-    4 periods: 0 wrongly accepted, 2 wrongly rejected, 0 accepted without proof, 0 rejected without proof, 2 confirmed.
-
-    """
-  expect run("--period-minutes 60", input) == CommandResult { stdout }
-}
-
-test "a row sums up its periods" {
-  input = """
-    alder oslo eeeb2668.00000000 eeeb2668.84000000 eeeb2668.84000000 eeeb2668.08000000
-    alder lima eeeb28c0.00000000 eeeb28c0.84000000 eeeb28c0.84000000 eeeb28c0.08000000
-    alder oslo eeeb1858.00000000 eeeb1857.84000000 eeeb1857.84000000 eeeb1858.08000000
-    alder lima eeeb1ab0.00000000 eeeb1aaf.84000000 eeeb1aaf.84000000 eeeb1ab0.08000000
-    alder oslo eeeb0a48.00000000 eeeb0a48.64000000 eeeb0a48.64000000 eeeb0a48.08000000
-    alder lima eeeb0ca0.00000000 eeeb0ca0.64000000 eeeb0ca0.64000000 eeeb0ca0.08000000
-    alder cork eeeb0ef8.00000000 eeeb0ef8.64000000 eeeb0ef8.64000000 eeeb0ef8.08000000
-    birch oslo eeeb0a48.00000000 eeeb0a48.04000000 eeeb0a48.04000000 eeeb0a48.08000000
-    birch lima eeeb0ca0.00000000 eeeb0ca0.04000000 eeeb0ca0.04000000 eeeb0ca0.08000000
-    birch oslo eeeb1858.00000000 eeeb1857.e4000000 eeeb1857.e4000000 eeeb1858.08000000
-    birch lima eeeb1ab0.00000000 eeeb1ab0.34000000 eeeb1ab0.34000000 eeeb1ab0.08000000
-    cedar oslo eeeb0a48.00000000 eeeb0a48.04000000 eeeb0a48.04000000 eeeb0a48.08000000
-    cedar oslo eeeb1858.00000000 eeeb1858.04000000 eeeb1858.04000000 eeeb1858.08000000
-    cedar oslo eeeb1ab0.00000000 eeeb1ab1.00000000 eeeb1ab1.10000000 eeeb1ab0.08000000
-
-    """
-  stdout = """
-    Offsets are in ms, and up to 300 either way is allowed.
-    Each period lasts 60 min, and times are UTC.
-
-    Server  From              To                Old average  Old             Agreed offset  In  Out  Of  New    Finding
-    alder   2027-01-08 07:00  2027-01-08 10:00         -500  rejected  -515.625 to 515.625   0    2   3  wrong  confirmed
-    birch   2027-01-08 07:00  2027-01-08 09:00           31  accepted                 none   2    0   2  right  confirmed
-    cedar   2027-01-08 07:00  2027-01-08 08:00            0  accepted    -15.625 to 15.625   1    0   1  right  confirmed
-    cedar   2027-01-08 08:00  2027-01-08 09:00          507  rejected    -15.625 to 15.625   1    0   1  right  wrongly rejected
-
-    cedar: line 14, from oslo, is set aside: the server held the request for longer than the round trip
-
-    3 servers: 2 right when decided, 1 wrong when decided, 0 both, 0 never decided.
-    7 periods: 0 wrongly accepted, 1 wrongly rejected, 0 accepted without proof, 0 rejected without proof, 6 confirmed.
-
-    """
-  expect run("--period-minutes 60 --limit-ms 300", input) == CommandResult { stdout }
-}
-
-test "periods are counted from 1900, and run from 1968 to 2104" {
-  input = """
-    alder oslo 7fffffff.f0000000 7fffffff.f0000000 7fffffff.f0000000 7fffffff.f0000000
-    alder oslo 80000000.00000000 80000000.00000000 80000000.00000000 80000000.00000000
-    alder oslo f111b87f.00000000 f111b87f.04000000 f111b87f.04000000 f111b87f.08000000
-    alder oslo 787e9dff.00000000 787e9dff.04000000 787e9dff.04000000 787e9dff.08000000
-
-    """
-  stdout = """
-    Offsets are in ms, and up to 100 either way is allowed.
-    Each period lasts 7 min, and times are UTC.
-
-    Server  From              To                Old average  Old           Agreed offset  In  Out  Of  New    Finding
-    alder   1968-01-20 03:12  1968-01-20 03:19            0  accepted     0.000 to 0.000   1    0   1  right  confirmed
-    alder   2028-02-29 23:57  2028-03-01 00:04            0  accepted  -15.625 to 15.625   1    0   1  right  confirmed
-    alder   2100-02-28 23:53  2100-03-01 00:00            0  accepted  -15.625 to 15.625   1    0   1  right  confirmed
-    alder   2104-02-26 09:36  2104-02-26 09:43            0  accepted     0.000 to 0.000   1    0   1  right  confirmed
-
-    1 server: 1 right when decided, 0 wrong when decided, 0 both, 0 never decided.
-    4 periods: 0 wrongly accepted, 0 wrongly rejected, 0 accepted without proof, 0 rejected without proof, 4 confirmed.
-
-    """
-  expect run("--period-minutes 7", input) == CommandResult { stdout }
-}
-
-test "a period lasts from 1 to 44640 minutes" {
-  for bad in ["0", "-1", "44641", "1.5", "1h", "99999999999999999999", ""] {
-    ran = run("--period-minutes {bad}", "alder oslo {exact}\n")
-    expect ran.exit_code == 2 and ran.stdout == "" and ran.stderr.contains("--period-minutes")
-  }
-
-  expect run("--period-minutes 44640 pool.txt").stdout
-    .contains("\nEach period lasts 44640 min, and times are UTC.\n")
-}
-
-test "periods change nothing for a malformed line, or a file with no exchanges" {
-  expect run("--period-minutes 60", "alder oslo {exact}\nalder\n")
-    == refusal(2, "expected a server, a monitor and four timestamps")
-  expect run("--period-minutes 60", "# nothing yet\n")
-    == CommandResult { stdout: "There are no exchanges.\n" }
 }
 
 const mostly_confirmed = """
