@@ -2,6 +2,7 @@
 // about the command as a whole, and end_to_end/ has a file for each other subject.
 import server/scenarios { CommandResult, run_command }
 import ./model { Trips }
+import ./stamps { exact, readings }
 
 with scenarios
 
@@ -34,15 +35,25 @@ test "the limit applies to both the old verdict and the new" {
   expect run("--limit-ms 300 pool.txt").stdout.ends_with(
     "0 wrongly accepted, 1 wrongly rejected, 0 accepted without proof, 0 rejected without proof, 4 confirmed.\n"
   )
-  expect run("--limit-ms -1 pool.txt").exit_code == 2
-  expect run("--limit-ms 1000000000001 pool.txt").exit_code == 2
+}
+
+test "the limit is from 0 to 10^12 ms" {
+  bad = each("-1", "1000000000001")
+  for ran in [run("--limit-ms {bad} pool.txt"), run("--limit-ms {bad}", "alder oslo {exact}\n")] {
+    expect ran.exit_code == 2 and ran.stdout == "" and ran.stderr.contains("--limit-ms")
+  }
 }
 
 test "a bad line or a missing file stops the run, with no report" {
   expect run("", "# saved\n\ntick oslo\n")
     == refusal(3, "expected a server, a monitor and four timestamps")
-  expect run("x")
-    == CommandResult { exit_code: 2, stderr: "offset-check: \"x\": no such file or folder\n" }
+
+  with_prefix = "{readings("07:10", [0, 15.625, 15.625])} 0xeb0a48.08000000"
+  expect run("", "# saved\nalder oslo {exact}\nalder lima {with_prefix}\n")
+    == refusal(3, "a timestamp has to be 8 hex digits, a dot and 8 more")
+
+  stderr = "offset-check: \"missing.txt\": no such file or folder\n"
+  expect run("missing.txt") == CommandResult { exit_code: 2, stderr }
 }
 
 test "the command prints the model's report for a mixed file" (trips: Trips, limit: u8) {

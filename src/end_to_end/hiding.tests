@@ -249,7 +249,7 @@ test "hiding changes nothing for a malformed line, or a file with no exchanges" 
   input = """
     alder oslo {asked("07:10")}
     alder lima {asked("07:10")}
-    alder cork eeeb0a48.00000000
+    alder cork {stamp("07:10")}
 
     """
   expect run("--hide-confirmed", input)

@@ -43,3 +43,26 @@ test "a character that shows as nothing can't give a monitor a second vote" {
   expect run("", input)
     == refusal(2, "a name has to be UTF-8, with no control or invisible characters")
 }
+
+test "case matters in a name but not in hex, and any white space can separate fields" {
+  input = [
+    "\u{feff}alder\toslo\t{fast.replace(" ", "\t")}",
+    "alder Oslo {fast.replace("eeeb", "EEEB")} \r",
+    " \t",
+    "  alder\u{c}lima {exact}",
+    "Birch oslo {exact}",
+  ].join("\n")
+  stdout = """
+    Offsets are in ms, and up to 100 either way is allowed.
+
+    Server  Old average  Old            Agreed offset  In  Out  Of  New    Finding
+    Birch             0  accepted   -15.625 to 15.625   1    0   1  right  confirmed
+    alder           332  rejected  484.375 to 515.625   1    2   3  wrong  confirmed
+
+    alder: lima dissents, and places it at -15.625 to 15.625
+
+    2 servers: 0 wrongly accepted, 0 wrongly rejected, 0 accepted without proof, 0 rejected without proof, 2 confirmed.
+
+    """
+  expect run("", input) == CommandResult { stdout }
+}

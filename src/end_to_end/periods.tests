@@ -237,3 +237,19 @@ test "periods change nothing for a malformed line, or a file with no exchanges" 
   expect run("--period-minutes 60", "# nothing yet\n")
     == CommandResult { stdout: "There are no exchanges.\n" }
 }
+
+test "the longest period works with the widest limit" {
+  input = "alder oslo {asked("07:10", offset_ms: 86_400_000)}\n"
+  stdout = """
+    Offsets are in ms, and up to 1000000000000 either way is allowed.
+    Each period lasts 44640 min, and times are UTC.
+
+    Server  From              To                Old average  Old                      Agreed offset  In  Out  Of  New    Finding
+    alder   2026-12-22 00:00  2027-01-22 00:00     86399999  accepted  86399984.375 to 86400015.625   1    0   1  right  confirmed
+
+    1 server: 1 right when decided, 0 wrong when decided, 0 both, 0 never decided.
+    1 period: 0 wrongly accepted, 0 wrongly rejected, 0 accepted without proof, 0 rejected without proof, 1 confirmed.
+
+    """
+  expect run("--period-minutes 44640 --limit-ms 1000000000000", input) == CommandResult { stdout }
+}
