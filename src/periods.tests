@@ -49,7 +49,7 @@ test "a period lists the monitors that are present, and which of them dissent" {
   ]
 }
 
-// This is the open question in NOTES.md.
+// README.md gives this among its limits.
 test "while a sound monitor is absent, faulty ones can move the agreed range, but not the verdict" {
   records = [
     asked_at(7, "oslo", 0),

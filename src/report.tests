@@ -1,5 +1,6 @@
 import random
 import ./model { Trip, Trips }
+import ./stamps { spanning }
 
 test range_text {
   none                                     => "none"
@@ -28,16 +29,16 @@ test "a printed range holds the exact one, with under a microsecond to spare" (
   expect 0 <= read_back(high) - range.high * 1_000_000 < (1 << 32)
 }
 
-fn report_on(lines: [Str]) -> Text {
+fn archive_of(lines: [Text]) -> Archive {
   var saved = Archive.new()
   for i, line in lines { saved.add_line(i + 1, line) }
-  report(saved, 100)
+  saved
 }
 
+fn report_on(lines: [Text]) -> Text { report(archive_of(lines), 100) }
+
 test "a report with nothing to note has only the table and the totals" {
-  expect report_on([
-    "tick oslo 00000001.00000000 00000001.08000000 00000001.08000000 00000001.10000000",
-  ]) == """
+  expect report_on(["tick oslo {spanning("07:10", -31.25, 31.25)}"]) == """
     Offsets are in ms, and up to 100 either way is allowed.
 
     Server  Old average  Old           Agreed offset  In  Out  Of  New    Finding
@@ -50,10 +51,10 @@ test "a report with nothing to note has only the table and the totals" {
 
 test "a dissenter that saw both sides isn't said to place the server between them" {
   expect report_on([
-    "tick oslo 00000002.00000000 00000002.00000000 00000002.00000000 00000002.00000000",
-    "tick lima 00000002.00000000 00000002.00000000 00000002.00000000 00000002.00000000",
-    "tick pune 00000002.00000000 00000001.00000000 00000001.00000000 00000002.00000000",
-    "tick pune 00000002.00000000 00000003.00000000 00000003.00000000 00000002.00000000",
+    "tick oslo {spanning("07:10", 0, 0)}",
+    "tick lima {spanning("07:10", 0, 0)}",
+    "tick pune {spanning("07:10", -1000, -1000)}",
+    "tick pune {spanning("07:10", 1000, 1000)}",
   ]).contains("\ntick: pune dissents, and finds it both too fast and too slow\n")
 }
 
@@ -69,21 +70,21 @@ test "an empty archive says so" {
 }
 
 test "the most extreme timestamps can be reported" {
-  stamps = ["00000000.00000000", "7fffffff.ffffffff", "80000000.00000000", "ffffffff.ffffffff"]
-  line = "tick oslo {each(stamps)} {each(stamps)} {each(stamps)} {each(stamps)}"
+  choices = ["00000000.00000000", "7fffffff.ffffffff", "80000000.00000000", "ffffffff.ffffffff"]
+  line = "tick oslo {each(choices)} {each(choices)} {each(choices)} {each(choices)}"
   expect report_on([line]).contains("1 server: ")
 }
 
 test "a kept exchange is said to have a zero exactly if it has one, in any of the four places" {
   // In order of time, a second or a tick from the rollover. Only all 64 bits make a zero.
-  stamps = [
+  choices = [
     "ffffffff.00000000",
     "ffffffff.ffffffff",
     "00000000.00000000",
     "00000000.00000001",
     "00000001.00000000",
   ]
-  chosen = [each(stamps), each(stamps), each(stamps), each(stamps)]
+  chosen = [each(choices), each(choices), each(choices), each(choices)]
   notes =
     report_on(["tick oslo {chosen.join(" ")}"]).lines().filter(line => line.starts_with("tick: "))
   is_kept = not notes.any(note => note.contains(" is set aside: "))
@@ -94,8 +95,7 @@ test "a kept exchange is said to have a zero exactly if it has one, in any of th
 
 fn expect_model_report(trips: [Trip]) {
   limit = each(0, 31, 100, 125)
-  var saved = Archive.new()
-  for i, line in model.file_lines(trips) { saved.add_line(i + 1, line) }
+  saved = archive_of(model.file_lines(trips))
   expected = model.report_lines(trips, limit)
   expect model.unpadded_lines(report(saved, limit)) == expected
   expect model.unpadded_lines(report(saved, limit, hide_confirmed: true))
@@ -132,8 +132,7 @@ test "a range that a negative delay moves off the true offset matches the model"
 }
 
 fn expect_model_periods(trips: [Trip]) {
-  var saved = Archive.new()
-  for i, line in model.file_lines(trips) { saved.add_line(i + 1, line) }
+  saved = archive_of(model.file_lines(trips))
   for (limit, length) in [(31, 1), (125, 1), (100, 2), (125, 3), (0, 7), (125, 60)] {
     expected = model.period_report_lines(trips, limit, length)
     expect model.unpadded_lines(report(saved, limit, length)) == expected
@@ -149,9 +148,10 @@ test "the periods of a file in which most monitors ask each minute match the mod
 }
 
 test "the longest periods can be reported at both ends of time" {
-  var saved = Archive.new()
-  saved.add_line(1, "tick oslo{" 7fffffff.ffffffff".repeat(4)}")
-  saved.add_line(2, "tick oslo{" 80000000.00000000".repeat(4)}")
+  saved = archive_of([
+    "tick oslo{" 7fffffff.ffffffff".repeat(4)}",
+    "tick oslo{" 80000000.00000000".repeat(4)}",
+  ])
   text = report(saved, 100, 44_640)
   expect text.lines()[4].starts_with("tick    1967-12-27 00:00  1968-01-27 00:00 ")
   expect text.lines()[5].starts_with("tick    2104-02-16 00:00  2104-03-18 00:00 ")
@@ -159,8 +159,7 @@ test "the longest periods can be reported at both ends of time" {
 
 test "whatever the options, each exchange that's set aside has a note of its own" (seed: u64) {
   trips = model.full_rounds(seed, 3)
-  var saved = Archive.new()
-  for i, line in model.file_lines(trips) { saved.add_line(i + 1, line) }
+  saved = archive_of(model.file_lines(trips))
   length: Minutes? = each(none, 1)
   lines = report(saved, 100, length, hide_confirmed: each(false, true)).lines()
   for i, trip in trips {
@@ -188,13 +187,10 @@ fn draw_word(edit rng: random.Rng) -> Word {
 }
 
 test "comments that end in four timestamps add a last line, and change nothing else" (seed: u64) {
-  var rng = random.new(seed), plain = Archive.new(), saved = Archive.new(), counted = List<Int>()
+  var rng = random.new(seed), counted = List<Int>()
   exchanges = if rng.below(4) == 0 { [] } else { model.file_lines(model.full_rounds(seed, 1)) }
-  for i, line in exchanges {
-    plain.add_line(i + 1, line)
-    saved.add_line(i + 1, line)
-  }
-
+  plain = archive_of(exchanges)
+  var saved = archive_of(exchanges)
   for line in 100..100 + rng.below(8) {
     words = List.filled_by(rng.below(7), _ => draw_word(edit rng))
     spaced = words.map(word => gaps[rng.below(gaps.size)] + word.written).join("")
