@@ -24,11 +24,11 @@ table finding(was_accepted: Bool, verdict: Verdict) -> Finding {
 }
 
 pub data Assessment {
-  previous: OldVerdict,
+  old_verdict: OldVerdict,
   views: List<View>,
   voters: Size,  // This counts all of the server's monitors, even those with no view.
   agreed: Range?,
-  moved: Int?,  // If most monitors show that the offset moved, this is how many do.
+  monitors_showing_move: Int?,  // This is none unless they're a majority.
   verdict: Verdict,
   dissenters: List<Dissenter>,
   finding: Finding,
@@ -36,7 +36,7 @@ pub data Assessment {
 
 // What a row of the report shows.
 pub data Summary {
-  previous: OldVerdict,
+  old_verdict: OldVerdict,
   agreed: Range?,
   inside: Int,
   outside: Int,
@@ -47,7 +47,7 @@ pub data Summary {
 
 pub fn Assessment.summary(self) -> Summary {
   Summary {
-    previous: @previous,
+    old_verdict: @old_verdict,
     agreed: @agreed,
     inside: votes.tally(@views, :inside),
     outside: votes.tally(@views, :outside),
@@ -119,7 +119,7 @@ pub spec fn most_show(records: [Record], voters: Size, limit: Limit, side: Place
 }
 
 spec fn count_showing_move(records: [Record]) -> Int {
-  monitors(records).count(monitor => ranges.show_move(evidence(records, monitor)))
+  monitors(records).count(monitor => ranges.some_pair_shows_move(evidence(records, monitor)))
 }
 
 // Each monitor has one view, however many exchanges it made, and nobody else has one. All that's in
@@ -129,7 +129,9 @@ spec fn are_views_of(views: [View], records: [Record], limit: Limit) -> Bool {
     and views.all(view => ranges.is_combination(view.range, evidence(records, view.monitor)))
     and views.all(view => view.vote == vote(records, view.monitor, limit))
     and views.all(view => view.sightings == seen_by(records, view.monitor, limit))
-    and views.all(view => view.shows_move == ranges.show_move(evidence(records, view.monitor)))
+    and views.all(
+      view => view.shows_move == ranges.some_pair_shows_move(evidence(records, view.monitor))
+    )
 }
 
 fn monitor_views(records: [Record], limit: Limit) -> List<View> {
@@ -148,7 +150,7 @@ fn monitor_views(records: [Record], limit: Limit) -> List<View> {
       range: ranges.combined(kept),
       vote: ranges.vote(kept, limit),
       sightings: own.filter_map(record => sighting(record, limit)),
-      shows_move: ranges.any_are_apart(kept),
+      shows_move: ranges.shows_move(kept),
     }
   })
 
@@ -159,7 +161,7 @@ fn monitor_views(records: [Record], limit: Limit) -> List<View> {
   prove every view in views { view.vote == vote(records, view.monitor, limit) }
   prove every view in views { view.sightings == seen_by(records, view.monitor, limit) }
   prove every view in views {
-    view.shows_move == ranges.show_move(evidence(records, view.monitor))
+    view.shows_move == ranges.some_pair_shows_move(evidence(records, view.monitor))
   }
 
   prove every view in views { records.any(record => record.monitor == view.monitor) }
@@ -236,24 +238,26 @@ pub fn assess(records: [Record], limit: Limit, all_monitors: Size? = none) -> As
   claim votes.are_dissenters(result.dissenters, result.views, result.voters, result.agreed)
 
   // A server has moved exactly when most of its monitors show that, and their number is correct.
-  claim (result.moved is not none) == (2 * count_showing_move(records) > result.voters)
-  claim if result.moved is some(showing) { showing == count_showing_move(records) }
+  claim (result.monitors_showing_move is not none)
+    == (2 * count_showing_move(records) > result.voters)
+  claim if result.monitors_showing_move is some(showing) { showing == count_showing_move(records) }
 
   // The old verdict is what the old module said of all of the exchanges, with the same limit.
   claim any Legacy.judge(given, given_limit) returned answer {
     given == records.map(record => record.exchange)
       and given_limit == limit
-      and answer == result.previous
+      and answer == result.old_verdict
   }
 
   claim (result.finding == :wrongly_accepted)
-    == (result.previous.is_accepted and votes.most_place(result.views, result.voters, :outside))
+    == (result.old_verdict.is_accepted and votes.most_place(result.views, result.voters, :outside))
   claim (result.finding == :wrongly_rejected)
-    == (not result.previous.is_accepted and votes.most_place(result.views, result.voters, :inside))
+    == (not result.old_verdict.is_accepted
+      and votes.most_place(result.views, result.voters, :inside))
   claim (result.finding == :unproven_acceptance)
-    == (result.previous.is_accepted and result.verdict == :undecided)
+    == (result.old_verdict.is_accepted and result.verdict == :undecided)
   claim (result.finding == :unproven_rejection)
-    == (not result.previous.is_accepted and result.verdict == :undecided)
+    == (not result.old_verdict.is_accepted and result.verdict == :undecided)
 
   // No server is condemned by impossible exchanges, or by the way that ranges are combined.
   claim if result.verdict == :wrong { most_saw_it_outside(records, result.voters, limit) } by {
@@ -286,7 +290,7 @@ pub fn assess(records: [Record], limit: Limit, all_monitors: Size? = none) -> As
       result.dissenters.count(named => named.view.monitor == monitor) == 1
     }
   } by {
-    contradiction_is_named(result, records, monitor, limit)
+    contradiction_makes_a_dissenter(result, records, monitor, limit)
   }
 
   // While most monitors are sound, no exchanges that the others send can do harm.
@@ -305,13 +309,13 @@ pub fn assess(records: [Record], limit: Limit, all_monitors: Size? = none) -> As
 
   // Nor can they have a steady clock said to have moved.
   claim every truth: Offset {
-    if most_are_sound(records, result.voters, truth) { result.moved is none }
+    if most_are_sound(records, result.voters, truth) { result.monitors_showing_move is none }
   } by {
     sound_monitors_show_no_move(records, truth)
   }
 
   // The old module gets the impossible exchanges too, since it never set any aside.
-  previous = Legacy.judge(records.map(record => record.exchange), limit)
+  old_verdict = Legacy.judge(records.map(record => record.exchange), limit)
   views = monitor_views(records, limit)
   voters = all_monitors else views.size
   proof votes_follow_exchanges(views, records, voters, limit, :outside)  // This decides `wrong`.
@@ -319,14 +323,14 @@ pub fn assess(records: [Record], limit: Limit, all_monitors: Size? = none) -> As
   proof moves_follow_exchanges(views, records, limit)
   verdict = votes.verdict(views, voters)
   Assessment {
-    previous,
+    old_verdict,
     views,
     voters,
     agreed: votes.agreed_range(views, voters),
-    moved: votes.moved(views, voters),
+    monitors_showing_move: votes.monitors_showing_move(views, voters),
     verdict,
     dissenters: votes.dissenters(views, voters),
-    finding: finding(previous.is_accepted, verdict),
+    finding: finding(old_verdict.is_accepted, verdict),
   }
 }
 

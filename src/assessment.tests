@@ -83,13 +83,14 @@ test "a monitor that's far out on both sides dissents" {
 test "a move takes more than half of all the monitors, even those with no possible exchange" {
   steady = from("oslo", even_exchange(0, 5))
   mute = from("cork", exchange_at(ordinary_day, [0, 0, 9_000_000, 10_000]))
-  expect assess(swinging("lima") + swinging("pune") + [steady], 100).moved == 2
-  expect assess(swinging("lima") + swinging("pune") + [steady, mute], 100).moved is none
+  expect assess(swinging("lima") + swinging("pune") + [steady], 100).monitors_showing_move == 2
+  expect assess(swinging("lima") + swinging("pune") + [steady, mute], 100).monitors_showing_move
+    is none
 }
 
 test "monitors that only differ from each other show no move" {
   records = [from("oslo", even_exchange(0, 5)), from("lima", even_exchange(900, 5))]
-  expect assess(records.repeat(2), 100).moved is none
+  expect assess(records.repeat(2), 100).monitors_showing_move is none
 }
 
 test "a steady clock that's 68 years off is wrong, though its ranges fall at both ends" {

@@ -82,7 +82,13 @@ spec fn reading(time: Int) -> Int { time.floor_mod(1 << 64) }
 
 // Whether these are the timestamps of a request that left at `start`, took `outward` ticks to reach
 // a server that was `offset` ahead, stayed for `held`, and took `homeward` to come back.
-spec fn records(exchange: Exchange, offset: Int, outward: Int, held: Int, homeward: Int) -> Bool {
+spec fn is_timed_as(
+  exchange: Exchange,
+  offset: Int,
+  outward: Int,
+  held: Int,
+  homeward: Int,
+) -> Bool {
   start = exchange.monitor_sent
   outward >= 0
     and held >= 0
@@ -102,7 +108,7 @@ pub proof fn real_exchange_is_measured(
   held: Int,
   homeward: Int,
 ) {
-  require records(exchange, offset, outward, held, homeward)
+  require is_timed_as(exchange, offset, outward, held, homeward)
   require -(1 << 64) <= (offset - homeward) + (offset + outward) <= (1 << 64) - 2
 
   claim exchange.measure() is :possible(range)
@@ -119,7 +125,7 @@ pub proof fn real_straddle_is_noticed(
   held: Int,
   homeward: Int,
 ) {
-  require records(exchange, offset, outward, held, homeward)
+  require is_timed_as(exchange, offset, outward, held, homeward)
   require -(1 << 62) < offset < (1 << 62), outward + held + homeward < (1 << 62)
 
   claim exchange.straddles_rollover()
@@ -132,7 +138,7 @@ pub proof fn real_straddle_is_noticed(
 pub proof fn kept_exchange_is_possible(exchange: Exchange, range: Range, offset: ranges.Offset) {
   require exchange.measure() == :possible(range), range.holds(offset)
 
-  claim records(
+  claim is_timed_as(
     exchange,
     offset,
     outward: range.high - offset,

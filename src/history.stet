@@ -1,19 +1,19 @@
-// Sums up one server's judged periods: its rows, its dissenters and where it counts in the totals.
+// Sums up one server's timeline: its rows, its dissenters and where it counts in the totals.
 import ./archive { Record }
 import ./assessment { Summary }
 import ./legacy { OldVerdict }
-import ./periods { Minutes, Number, Period, Visit, records_in }
+import ./periods { Minutes, PeriodNumber, Period, Visit, records_in }
 import ./ranges { Limit, Range }
 
 // Consecutive periods with the same old and new verdicts. Both ends are included.
-pub data Row { first: Number, last: Number, summary: Summary }
+pub data Row { first: PeriodNumber, last: PeriodNumber, summary: Summary }
 
 spec fn Row.holds(self, number: Int) -> Bool { @first <= number <= @last }
 
 // A row has the verdicts of a period in it, and shows no more votes and no narrower a range.
 spec fn speaks_for(row: Summary, period: Summary) -> Bool {
   row.verdict == period.verdict
-    and row.previous.is_accepted == period.previous.is_accepted
+    and row.old_verdict.is_accepted == period.old_verdict.is_accepted
     and row.inside <= period.inside
     and row.outside <= period.outside
     and is_no_narrower(row.agreed, period.agreed)
@@ -25,31 +25,31 @@ spec fn is_no_narrower(row: Range?, period: Range?) -> Bool {
 }
 
 // Each period is in exactly one row, which speaks for it, and no row holds an empty period.
-pub spec fn are_rows_of(made: [Row], judged: [Period]) -> Bool {
-  (every period in judged { made.count(row => row.holds(period.number)) == 1 })
+pub spec fn are_rows_of(made: [Row], timeline: [Period]) -> Bool {
+  (every period in timeline { made.count(row => row.holds(period.number)) == 1 })
     and (every row in made {
-      every period in judged {
+      every period in timeline {
         if row.holds(period.number) { speaks_for(row.summary, period.summary) }
       }
     })
     and every row in made {
-      row.first <= row.last and every number: Number {
-        if row.holds(number) { judged.any(period => period.number == number) }
+      row.first <= row.last and every number: PeriodNumber {
+        if row.holds(number) { timeline.any(period => period.number == number) }
       }
     }
 }
 
-pub fn rows(judged: [Period]) -> List<Row> {
-  proved require periods.are_in_order(judged)
+pub fn rows(timeline: [Period]) -> List<Row> {
+  proved require periods.are_in_order(timeline)
 
-  claim are_rows_of(result, judged)
+  claim are_rows_of(result, timeline)
 
   var made = List<Row>()
-  for at, period in judged {
-    invariant are_rows_of(made, judged[..at])
+  for at, period in timeline {
+    invariant are_rows_of(made, timeline[..at])
 
     // No row holds this period yet.
-    invariant every row in made { at > 0 and row.last <= judged[at - 1].number }
+    invariant every row in made { at > 0 and row.last <= timeline[at - 1].number }
 
     if edit made.last() is some(row) and row.is_continued_by(period) {
       row.last = period.number
@@ -64,15 +64,15 @@ pub fn rows(judged: [Period]) -> List<Row> {
 
 fn Row.is_continued_by(self, period: Period) -> Bool {
   period.number == @last + 1
-    and period.summary.previous.is_accepted == @summary.previous.is_accepted
+    and period.summary.old_verdict.is_accepted == @summary.old_verdict.is_accepted
     and period.summary.verdict == @summary.verdict
 }
 
 fn merged(earlier: Summary, later: Summary) -> Summary {
-  is_farther = distance(later.previous) > distance(earlier.previous)
+  is_farther = distance(later.old_verdict) > distance(earlier.old_verdict)
   Summary {
     ..earlier,
-    previous: if is_farther { later.previous } else { earlier.previous },
+    old_verdict: if is_farther { later.old_verdict } else { earlier.old_verdict },
     agreed: spanning(earlier.agreed, later.agreed),
     inside: min(earlier.inside, later.inside),
     outside: min(earlier.outside, later.outside),
@@ -80,8 +80,8 @@ fn merged(earlier: Summary, later: Summary) -> Summary {
 }
 
 // How far the old average is from zero.
-fn distance(previous: OldVerdict) -> i128 {
-  average = i128(previous.average_ms)
+fn distance(old_verdict: OldVerdict) -> i128 {
+  average = i128(old_verdict.average_ms)
   max(average, -average)
 }
 
@@ -91,34 +91,34 @@ fn spanning(a: Range?, b: Range?) -> Range? {
 }
 
 // A monitor dissents in `dissenting` of the `present` periods in which it has an exchange.
-pub data Dissenter { monitor: Text, dissenting: Size, present: Size, first: Number }
+pub data PeriodDissenter { monitor: Text, dissenting: Size, present: Size, first: PeriodNumber }
 
 // A monitor that dissents in any period is named once, and nobody else is.
-pub spec fn are_dissenters_of(named: [Dissenter], judged: [Period]) -> Bool {
+pub spec fn are_period_dissenters_of(named: [PeriodDissenter], timeline: [Period]) -> Bool {
   every monitor: Text {
     named.count(each => each.monitor == monitor)
-      == if judged.any(period => period.names(monitor)) { 1 } else { 0 }
+      == if timeline.any(period => period.names(monitor)) { 1 } else { 0 }
   }
 }
 
-pub fn dissenters(judged: [Period]) -> List<Dissenter> {
-  proved require periods.are_in_order(judged)  // A monitor's first dissent is then its earliest.
+pub fn period_dissenters(timeline: [Period]) -> List<PeriodDissenter> {
+  proved require periods.are_in_order(timeline)  // A monitor's first dissent is then its earliest.
 
-  claim are_dissenters_of(result, judged)
+  claim are_period_dissenters_of(result, timeline)
 
-  visits = judged.flat_map(period => period.visits)
+  visits = timeline.flat_map(period => period.visits)
   by_monitor = visits.group_by(visit => visit.monitor)
-  named = by_monitor.filter_map((monitor, own) => dissenter(monitor, own))
+  named = by_monitor.filter_map((monitor, own) => period_dissenter(monitor, own))
   prove every each in named {
     visits.any(visit => visit.monitor == each.monitor and visit.dissents)
   }
 
-  prove every each in named { judged.any(period => period.names(each.monitor)) }
+  prove every each in named { timeline.any(period => period.names(each.monitor)) }
   prove every visit in visits {
     if visit.dissents { named.any(each => each.monitor == visit.monitor) }
   }
 
-  prove every period in judged {
+  prove every period in timeline {
     every visit in period.visits { visits.has(visit) }
   }
 
@@ -126,13 +126,13 @@ pub fn dissenters(judged: [Period]) -> List<Dissenter> {
   named
 }
 
-fn dissenter(monitor: Text, own: [Visit]) -> Dissenter? {
+fn period_dissenter(monitor: Text, own: [Visit]) -> PeriodDissenter? {
   claim (result is not none) == own.any(visit => visit.dissents)
   claim if result is some(named) { named.monitor == monitor }
 
   contrary = own.filter(visit => visit.dissents)
   first = try contrary.first()
-  Dissenter { monitor, dissenting: contrary.size, present: own.size, first: first.period }
+  PeriodDissenter { monitor, dissenting: contrary.size, present: own.size, first: first.period }
 }
 
 pub table Standing | label: Str {
@@ -142,9 +142,9 @@ pub table Standing | label: Str {
   never_decided    | "never decided"
 }
 
-pub fn standing(judged: [Period]) -> Standing {
-  was_right = judged.any(period => period.summary.verdict == :right)
-  was_wrong = judged.any(period => period.summary.verdict == :wrong)
+pub fn standing(timeline: [Period]) -> Standing {
+  was_right = timeline.any(period => period.summary.verdict == :right)
+  was_wrong = timeline.any(period => period.summary.verdict == :wrong)
   match (was_right, was_wrong) {
     (true, false) => :only_right
     (false, true) => :only_wrong
@@ -159,13 +159,13 @@ pub proof fn verdict_holds_throughout(
   records: [Record],
   limit: Limit,
   length: Minutes,
-  judged: [Period],
+  timeline: [Period],
   made: [Row],
   row: Row,
-  number: Number,
+  number: PeriodNumber,
   voters: Size,
 ) {
-  require periods.are_periods_of(judged, records, limit, length), are_rows_of(made, judged)
+  require periods.are_periods_of(timeline, records, limit, length), are_rows_of(made, timeline)
   require made.has(row), row.first <= number <= row.last
   require voters == assessment.monitors(records).size
 
@@ -173,17 +173,18 @@ pub proof fn verdict_holds_throughout(
 }
 
 // A monitor with an exchange that wholly contradicts its period's verdict is named once.
-pub proof fn contradiction_is_named(
+pub proof fn contradiction_in_any_period_is_named(
   records: [Record],
   limit: Limit,
   length: Minutes,
-  judged: [Period],
-  named: [Dissenter],
+  timeline: [Period],
+  named: [PeriodDissenter],
   period: Period,
   monitor: Text,
 ) {
-  require periods.are_periods_of(judged, records, limit, length), are_dissenters_of(named, judged)
-  require judged.has(period)
+  require periods.are_periods_of(timeline, records, limit, length),
+    are_period_dissenters_of(named, timeline)
+  require timeline.has(period)
   require assessment.contradicts(
     records_in(period.number, records, length),
     monitor,

@@ -22,7 +22,7 @@ test "a row ends at an empty period, or where either verdict changes" {
 
 test "a row has the earliest of its farthest averages, and spans its agreed ranges" {
   [row] = rows(seen_alone([(7, 300), (8, -500), (9, 500), (10, 200)])) else panic("not one row")
-  expect row.summary.previous.average_ms == -500
+  expect row.summary.old_verdict.average_ms == -500
   expect row.summary.agreed == Range { low: ticks(-495_000) - ticks(10_000), high: ticks(505_000) }
 }
 
@@ -49,8 +49,8 @@ test "a dissenter is listed once, and only the periods in which it's present cou
     records.push(asked_at(hour, "cork", offset_ms))
   }
 
-  expect dissenters(hourly(records))
-    == [Dissenter { monitor: "cork", dissenting: 2, present: 3, first: seven_oclock + 2 }]
+  expect period_dissenters(hourly(records))
+    == [PeriodDissenter { monitor: "cork", dissenting: 2, present: 3, first: seven_oclock + 2 }]
 }
 
 test "undecided periods don't change a server's standing" {

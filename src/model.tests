@@ -236,7 +236,12 @@ fn monitors_of(server: Server, file: [Trip]) -> List<Monitor> {
 }
 
 // One server's cells, and its notes on dissenters. Some of the monitors may have made no trip.
-fn judged(server: Server, monitors: [Monitor], file: [Trip], limit: Int) -> (Cells, List<Text>) {
+fn judge_server(
+  server: Server,
+  monitors: [Monitor],
+  file: [Trip],
+  limit: Int,
+) -> (Cells, List<Text>) {
   trips = file.filter(trip => trip.server == server)
   made = monitors.map(monitor => trips.filter(trip => trip.monitor == monitor))
   spans = made.map(own => monitor_span(own))
@@ -321,7 +326,7 @@ pub fn report_lines(trips: [Trip], limit: Int) -> List<Text> {
   var rows = List<Text>(), notes = List<Text>()
   for server in Server.all {
     if not trips.any(trip => trip.server == server) { continue }
-    (cells, dissent) = judged(server, monitors_of(server, trips), trips, limit)
+    (cells, dissent) = judge_server(server, monitors_of(server, trips), trips, limit)
     rows.push("{server.name} {cells.text()}")
     notes.append(move_notes(server, trips) + dissent + line_notes(server, trips))
   }
@@ -357,7 +362,7 @@ fn periods_of(server: Server, file: [Trip], limit: Int, length: Int) -> List<Per
     })
 
     if trips.is_empty() { continue }
-    (cells, dissent) = judged(server, monitors_of(server, file), trips, limit)
+    (cells, dissent) = judge_server(server, monitors_of(server, file), trips, limit)
     periods.push(Period { from, to, trips, cells, dissent })
   }
 

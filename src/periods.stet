@@ -9,12 +9,12 @@ import ./votes { Verdict }
 pub type Minutes = Int where 1 <= it <= 44_640
 
 // Periods are numbered from 0, which starts in 1900. This is ample for every minute up to 2104.
-pub type Number = Int where 0 <= it <= 1 << 27
+pub type PeriodNumber = Int where 0 <= it <= 1 << 27
 
 // A monitor had an exchange in a period, even if that was set aside.
-pub data Visit { monitor: Text, period: Number, dissents: Bool }
+pub data Visit { monitor: Text, period: PeriodNumber, dissents: Bool }
 
-pub data Period { number: Number, summary: Summary, visits: List<Visit> }
+pub data Period { number: PeriodNumber, summary: Summary, visits: List<Visit> }
 
 // The whole seconds since 1900 that the counter shows, if they're from 2^31 to 2^31 + 2^32.
 spec fn second_sent(exchange: Exchange) -> Int {
@@ -22,7 +22,7 @@ spec fn second_sent(exchange: Exchange) -> Int {
 }
 
 // The period of the exchange's first timestamp, which is read as a time from 1968 to 2104.
-pub fn number_of(exchange: Exchange, length: Minutes) -> Number {
+pub fn period_number(exchange: Exchange, length: Minutes) -> PeriodNumber {
   claim result * (60 * length) <= second_sent(exchange) < (result + 1) * (60 * length)
 
   counter = Int(exchange.monitor_sent >> 32)
@@ -30,8 +30,8 @@ pub fn number_of(exchange: Exchange, length: Minutes) -> Number {
   seconds / (60 * length)
 }
 
-pub spec fn records_in(number: Number, records: [Record], length: Minutes) -> [Record] {
-  records.filter(record => number_of(record.exchange, length) == number)
+pub spec fn records_in(number: PeriodNumber, records: [Record], length: Minutes) -> [Record] {
+  records.filter(record => period_number(record.exchange, length) == number)
 }
 
 // The verdict is what a majority of `voters` show in these exchanges.
@@ -70,45 +70,45 @@ pub spec fn Period.is_judged_on(self, own: [Record], limit: Limit) -> Bool {
     })
 }
 
-pub spec fn are_in_order(judged: [Period]) -> Bool {
-  every i in 0..judged.size {
-    every j in 0..i { judged[j].number < judged[i].number }
+pub spec fn are_in_order(timeline: [Period]) -> Bool {
+  every i in 0..timeline.size {
+    every j in 0..i { timeline[j].number < timeline[i].number }
   }
 }
 
 // No exchange is left out, and each period is judged on its own, out of all the server's monitors.
 pub spec fn are_periods_of(
-  judged: [Period],
+  timeline: [Period],
   records: [Record],
   limit: Limit,
   length: Minutes,
 ) -> Bool {
-  are_in_order(judged)
+  are_in_order(timeline)
     and (every record in records {
-      judged.any(period => period.number == number_of(record.exchange, length))
+      timeline.any(period => period.number == period_number(record.exchange, length))
     })
-    and every period in judged {
+    and every period in timeline {
       period.is_judged_on(records_in(period.number, records, length), limit)
         and period.summary.voters == monitors(records).size
     }
 }
 
-// Judges each period in which a server has an exchange, in order of time.
+// Returns a server's timeline: each period in which it has an exchange, judged, in order of time.
 pub fn judge(records: [Record], limit: Limit, length: Minutes) -> List<Period> {
   claim are_periods_of(result, records, limit, length)
 
   // Each exchange is judged in exactly one period.
   claim every record in records {
-    result.count(period => period.number == number_of(record.exchange, length)) == 1
+    result.count(period => period.number == period_number(record.exchange, length)) == 1
   }
 
   voters = assessment.count_monitors(records)
-  by_period = records.group_by(record => number_of(record.exchange, length))
-  var judged = List<Period>()
+  by_period = records.group_by(record => period_number(record.exchange, length))
+  var timeline = List<Period>()
   numbers = by_period.keys().sorted()
   for at, number in numbers {
-    invariant judged.map(period => period.number) == numbers[..at]
-    invariant every period in judged {
+    invariant timeline.map(period => period.number) == numbers[..at]
+    invariant every period in timeline {
       period.is_judged_on(records_in(period.number, records, length), limit)
         and period.summary.voters == voters
     }
@@ -116,39 +116,39 @@ pub fn judge(records: [Record], limit: Limit, length: Minutes) -> List<Period> {
     own = by_period.get(number) else panic("a map has each of its keys")
     prove identical(own, records_in(number, records, length))
     proof assessment.part_has_no_more_monitors(own, records)
-    judged.push(judge_period(number, own, voters, limit))
+    timeline.push(judge_period(number, own, voters, limit))
   }
 
-  judged
+  timeline
 }
 
-fn judge_period(number: Number, own: [Record], voters: Size, limit: Limit) -> Period {
+fn judge_period(number: PeriodNumber, own: [Record], voters: Size, limit: Limit) -> Period {
   require own.size > 0
   proved require monitors(own).size <= voters
 
   claim result.number == number and result.summary.voters == voters
   claim result.is_judged_on(own, limit)
 
-  judged = assessment.assess(own, limit, voters)
-  period = Period { number, summary: judged.summary(), visits: visits(judged, number) }
-  prove every named in judged.dissenters { judged.views.has(named.view) }
-  prove every named in judged.dissenters {
+  assessed = assessment.assess(own, limit, voters)
+  period = Period { number, summary: assessed.summary(), visits: visits(assessed, number) }
+  prove every named in assessed.dissenters { assessed.views.has(named.view) }
+  prove every named in assessed.dissenters {
     period.visits.map(visit => visit.monitor).has(named.view.monitor)
   }
 
-  prove every named in judged.dissenters { period.names(named.view.monitor) }
+  prove every named in assessed.dissenters { period.names(named.view.monitor) }
   period
 }
 
-fn visits(judged: Assessment, period: Number) -> List<Visit> {
-  claim result.map(visit => visit.monitor) == judged.views.map(view => view.monitor)
+fn visits(assessed: Assessment, period: PeriodNumber) -> List<Visit> {
+  claim result.map(visit => visit.monitor) == assessed.views.map(view => view.monitor)
   claim every visit in result {
     visit.period == period
-      and visit.dissents == judged.dissenters.any(named => named.view.monitor == visit.monitor)
+      and visit.dissents == assessed.dissenters.any(named => named.view.monitor == visit.monitor)
   }
 
-  dissenters = Set.of(judged.dissenters.map(named => named.view.monitor))
-  judged.views.map(view => {
+  dissenters = Set.of(assessed.dissenters.map(named => named.view.monitor))
+  assessed.views.map(view => {
     Visit { monitor: view.monitor, period, dissents: dissenters.has(view.monitor) }
   })
 }

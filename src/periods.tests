@@ -1,7 +1,7 @@
 import ./samples { asked_at, even_exchange, ordinary_day, seven_oclock }
 
-fn number_at(sent: u64, length: Minutes) -> Number {
-  number_of(Exchange { ..even_exchange(0, 5), monitor_sent: sent }, length)
+fn number_at(sent: u64, length: Minutes) -> PeriodNumber {
+  period_number(Exchange { ..even_exchange(0, 5), monitor_sent: sent }, length)
 }
 
 test "a period holds its start, but not its end" {
@@ -27,11 +27,11 @@ test "each period is judged on its own exchanges, out of all the server's monito
     asked_at(8, "lima", 500),
     asked_at(7, "lima", 0),
   ]
-  judged = judge(records, 100, 60)
-  expect judged.map(period => period.number - seven_oclock) == [0, 1, 5]
-  expect judged.map(period => period.summary.verdict) == [:right, :wrong, :undecided]
-  expect judged.map(period => period.summary.previous.average_ms) == [0, 500, 900]
-  expect judged.all(period => period.summary.voters == 3)
+  timeline = judge(records, 100, 60)
+  expect timeline.map(period => period.number - seven_oclock) == [0, 1, 5]
+  expect timeline.map(period => period.summary.verdict) == [:right, :wrong, :undecided]
+  expect timeline.map(period => period.summary.old_verdict.average_ms) == [0, 500, 900]
+  expect timeline.all(period => period.summary.voters == 3)
 }
 
 test "a period lists the monitors that are present, and which of them dissent" {

@@ -97,13 +97,13 @@ pub fn combined(ranges: [Range]) -> Range? {
 }
 
 // One of a monitor's ranges ends before another begins. Ranges that touch share an offset.
-pub spec fn show_move(ranges: [Range]) -> Bool {
+pub spec fn some_pair_shows_move(ranges: [Range]) -> Bool {
   ranges.any(one => ranges.any(other => one.high < other.low))
 }
 
 // Whether any two of the ranges share no offset.
-pub fn any_are_apart(ranges: [Range]) -> Bool {
-  claim result == show_move(ranges)
+pub fn shows_move(ranges: [Range]) -> Bool {
+  claim result == some_pair_shows_move(ranges)
 
   first_to_end = ranges.min_by(range => range.high) else return false
   ranges.any(range => range.low > first_to_end.high)

@@ -26,7 +26,7 @@ test combined {
   [span(8, 12), span(1, 4), span(-50, 50)] => span(4, 8)
 }
 
-test any_are_apart {
+test shows_move {
   []                                       => false
   [span(1, 9)]                             => false
   [span(1, 4), span(4, 12)]                => false

@@ -122,12 +122,12 @@ fn whole_file(saved: Archive, limit: Limit, hide_confirmed: Bool) -> Body {
   var body = Body(["Server"], hide_confirmed)
   for server in saved.by_server.keys().sorted() {
     records = saved.by_server.get(server) else panic("a map has each of its keys")
-    judged = assessment.assess(records, limit)
+    assessed = assessment.assess(records, limit)
     body.add(Entry {
       server,
-      rows: [cells([server], judged.summary())],
-      notes: move_notes(judged) + dissent_notes(judged) + exchange_notes(records),
-      findings: [judged.finding],
+      rows: [cells([server], assessed.summary())],
+      notes: move_notes(assessed) + dissent_notes(assessed) + exchange_notes(records),
+      findings: [assessed.finding],
     })
   }
 
@@ -139,50 +139,50 @@ fn by_period(saved: Archive, limit: Limit, length: Minutes, hide_confirmed: Bool
   var body = Body(["Server", "From", "To"], hide_confirmed), standings = List<Standing>()
   for server in saved.by_server.keys().sorted() {
     records = saved.by_server.get(server) else panic("a map has each of its keys")
-    judged = periods.judge(records, limit, length)
+    timeline = periods.judge(records, limit, length)
     body.add(Entry {
       server,
-      rows: history.rows(judged).map(row => {
+      rows: history.rows(timeline).map(row => {
         from = time_text(row.first * length)
         to = time_text((row.last + 1) * length)
         cells([server, from, to], row.summary)
       }),
-      notes: period_notes(history.dissenters(judged), length) + exchange_notes(records),
-      findings: judged.map(period => period.summary.finding),
+      notes: period_notes(history.period_dissenters(timeline), length) + exchange_notes(records),
+      findings: timeline.map(period => period.summary.finding),
     })
 
-    standings.push(history.standing(judged))
+    standings.push(history.standing(timeline))
   }
 
   body.totals = standing_totals(standings) + totals(body.findings, "period")
   body
 }
 
-fn cells(take leading: List<Text>, judged: Summary) -> List<Text> {
-  leading + Column.all.map(column => cell(column, judged))
+fn cells(take leading: List<Text>, summary: Summary) -> List<Text> {
+  leading + Column.all.map(column => cell(column, summary))
 }
 
-fn cell(column: Column, judged: Summary) -> Text {
+fn cell(column: Column, summary: Summary) -> Text {
   match column {
-    :old_average => "{judged.previous.average_ms}"
-    :old_verdict => if judged.previous.is_accepted { "accepted" } else { "rejected" }
-    :agreed => range_text(judged.agreed)
-    :inside => "{judged.inside}"
-    :outside => "{judged.outside}"
-    :monitors => "{judged.voters}"
-    :new_verdict => judged.verdict.name
-    :finding => judged.finding.label
+    :old_average => "{summary.old_verdict.average_ms}"
+    :old_verdict => if summary.old_verdict.is_accepted { "accepted" } else { "rejected" }
+    :agreed => range_text(summary.agreed)
+    :inside => "{summary.inside}"
+    :outside => "{summary.outside}"
+    :monitors => "{summary.voters}"
+    :new_verdict => summary.verdict.name
+    :finding => summary.finding.label
   }
 }
 
-fn move_notes(judged: Assessment) -> List<Note> {
-  showing = judged.moved else return []
-  who = "{showing} of {judged.voters} monitors"
+fn move_notes(assessed: Assessment) -> List<Note> {
+  showing = assessed.monitors_showing_move else return []
+  who = "{showing} of {assessed.voters} monitors"
   [Note { topic: :moving, text: "its offset moved, as {who} show, so try --period-minutes" }]
 }
 
-fn dissent_notes(judged: Assessment) -> List<Note> {
-  judged.dissenters
+fn dissent_notes(assessed: Assessment) -> List<Note> {
+  assessed.dissenters
     .sorted_by(named => named.view.monitor[..])
     .map(named => Note { topic: :dissent, text: dissent_text(named) })
 }
@@ -204,7 +204,7 @@ fn opinion(view: View) -> Text {
   "places it at {range_text(view.range)}"
 }
 
-fn period_notes(dissenters: [history.Dissenter], length: Minutes) -> List<Note> {
+fn period_notes(dissenters: [history.PeriodDissenter], length: Minutes) -> List<Note> {
   dissenters.sorted_by(named => named.monitor[..]).map(named => {
     first = time_text(named.first * length)
     when = "in {named.dissenting} of {named.present} periods, first at {first}"

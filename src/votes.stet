@@ -61,7 +61,7 @@ pub fn verdict(views: [View], voters: Size) -> Verdict {
 }
 
 // How many monitors show that the server's offset moved, or none unless they're a majority.
-pub fn moved(views: [View], voters: Size) -> Int? {
+pub fn monitors_showing_move(views: [View], voters: Size) -> Int? {
   showing = views.count(view => view.shows_move)
   if is_majority(showing, voters) { showing } else { none }
 }

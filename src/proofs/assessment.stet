@@ -32,7 +32,7 @@ proof fn moves_follow_exchanges(views: [View], records: [Record], limit: Limit) 
 
   names = views.map(view => view.monitor)
   prove views.count(view => view.shows_move)
-    == names.count(monitor => ranges.show_move(evidence(records, monitor)))
+    == names.count(monitor => ranges.some_pair_shows_move(evidence(records, monitor)))
 }
 
 proof fn sound_monitors_show_no_move(records: [Record], truth: Offset) {
@@ -105,30 +105,32 @@ proof fn sightings_follow_exchanges(records: [Record], monitor: Text, limit: Lim
     == saw_it_inside(records, monitor, limit)
 }
 
-proof fn contradiction_is_named(
-  judged: Assessment,
+proof fn contradiction_makes_a_dissenter(
+  assessed: Assessment,
   records: [Record],
   monitor: Text,
   limit: Limit,
 ) {
-  require are_views_of(judged.views, records, limit), judged.views.size <= judged.voters
-  require votes.are_dissenters(judged.dissenters, judged.views, judged.voters, judged.agreed)
-  require judged.verdict == votes.verdict(judged.views, judged.voters)
-  require contradicts(records, monitor, limit, judged.verdict)
+  require are_views_of(assessed.views, records, limit), assessed.views.size <= assessed.voters
+  require votes.are_dissenters(
+    assessed.dissenters, assessed.views, assessed.voters, assessed.agreed,
+  )
+  require assessed.verdict == votes.verdict(assessed.views, assessed.voters)
+  require contradicts(records, monitor, limit, assessed.verdict)
 
-  claim judged.dissenters.count(named => named.view.monitor == monitor) == 1
+  claim assessed.dissenters.count(named => named.view.monitor == monitor) == 1
 
   sightings_follow_exchanges(records, monitor, limit)
-  prove every view in judged.views {
+  prove every view in assessed.views {
     if view.monitor == monitor {
-      votes.contrary_sightings(view, judged.views, judged.voters).size > 0
+      votes.contrary_sightings(view, assessed.views, assessed.voters).size > 0
     }
   }
 
   prove monitors(records).count(name => name == monitor) == 1
-  prove judged.views.map(view => view.monitor).count(name => name == monitor) == 1
-  prove judged.views.count(view => view.monitor == monitor) == 1
-  prove judged.dissenters.map(named => named.view).count(view => view.monitor == monitor) == 1
+  prove assessed.views.map(view => view.monitor).count(name => name == monitor) == 1
+  prove assessed.views.count(view => view.monitor == monitor) == 1
+  prove assessed.dissenters.map(named => named.view).count(view => view.monitor == monitor) == 1
 }
 
 proof fn sound_sightings(records: [Record], monitor: Text, limit: Limit, truth: Offset) {
@@ -141,29 +143,31 @@ proof fn sound_sightings(records: [Record], monitor: Text, limit: Limit, truth: 
 }
 
 proof fn sound_monitors_are_not_named(
-  judged: Assessment,
+  assessed: Assessment,
   records: [Record],
   limit: Limit,
   truth: Offset,
 ) {
-  require are_views_of(judged.views, records, limit), judged.views.size <= judged.voters
-  require votes.are_dissenters(judged.dissenters, judged.views, judged.voters, judged.agreed)
-  require votes.is_agreed_range(judged.agreed, judged.views, judged.voters)
-  require most_are_sound(records, judged.voters, truth)
+  require are_views_of(assessed.views, records, limit), assessed.views.size <= assessed.voters
+  require votes.are_dissenters(
+    assessed.dissenters, assessed.views, assessed.voters, assessed.agreed,
+  )
+  require votes.is_agreed_range(assessed.agreed, assessed.views, assessed.voters)
+  require most_are_sound(records, assessed.voters, truth)
 
-  claim judged.dissenters.all(named => not is_sound(records, named.view.monitor, truth))
+  claim assessed.dissenters.all(named => not is_sound(records, named.view.monitor, truth))
 
-  sound_views_are_right(judged.views, records, judged.voters, limit, truth)
-  votes.minority_cannot_mislead(judged.views, judged.voters, limit, truth)
-  prove every view in judged.views {
+  sound_views_are_right(assessed.views, records, assessed.voters, limit, truth)
+  votes.minority_cannot_mislead(assessed.views, assessed.voters, limit, truth)
+  prove every view in assessed.views {
     if is_sound(records, view.monitor, truth) {
-      votes.contrary_sightings(view, judged.views, judged.voters).size == 0
+      votes.contrary_sightings(view, assessed.views, assessed.voters).size == 0
     }
   } by {
     sound_sightings(records, view.monitor, limit, truth)
   }
 
-  prove every view in judged.dissenters.map(named => named.view) {
+  prove every view in assessed.dissenters.map(named => named.view) {
     not is_sound(records, view.monitor, truth)
   }
 }
