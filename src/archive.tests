@@ -24,7 +24,7 @@ test "a comment's first field includes its #, so that one is never a timestamp" 
   var archive = Archive.new()
   archive.add_line(1, "#00000007.00000008 {stamps}")
   archive.add_line(2, "# 00000007.00000008 {stamps}")
-  expect archive.stamped_comments == [2]
+  expect archive.comments_ending_in_four_timestamps == [2]
 }
 
 test "a comment that goes on after a CR is refused" {

@@ -27,8 +27,8 @@ pub fn report(
   hide_confirmed: Bool = false,
 ) -> Text {
   var text = comparison(saved, limit, length, hide_confirmed)
-  if saved.stamped_comments.first() is some(line) {
-    which = "{saved.stamped_comments.size}, first at line {line}"
+  if saved.comments_ending_in_four_timestamps.first() is some(line) {
+    which = "{saved.comments_ending_in_four_timestamps.size}, first at line {line}"
     text.add("Comments that end in four timestamps are skipped: {which}.\n")
   }
 
