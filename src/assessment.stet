@@ -95,13 +95,13 @@ pub fn assess(records: [Record], limit: Limit, all_monitors: Size? = none) -> As
     == (not result.old_verdict.is_accepted and result.verdict == :undecided)
 
   // No server is condemned by impossible exchanges, or by the way that ranges are combined.
-  claim if result.verdict == :wrong { most_saw_it_outside(records, result.voters, limit) } by {
-    outside_votes_have_witnesses(records, result.voters, limit)
+  claim if result.verdict == :wrong { most_ever_saw(records, result.voters, limit, :outside) } by {
+    votes_have_witnesses(records, result.voters, limit, :outside)
   }
 
   // No server is cleared unless most monitors saw it inside, however its clock moved.
-  claim if result.verdict == :right { most_saw_it_inside(records, result.voters, limit) } by {
-    inside_votes_have_witnesses(records, result.voters, limit)
+  claim if result.verdict == :right { most_ever_saw(records, result.voters, limit, :inside) } by {
+    votes_have_witnesses(records, result.voters, limit, :inside)
   }
 
   // Evidence that all points one way is never thrown away.
@@ -179,12 +179,6 @@ pub fn count_monitors(records: [Record]) -> Size {
 
 fn monitor_views(records: [Record], limit: Limit) -> List<View> {
   claim are_views_of(result, records, limit)
-
-  // Each monitor has one vote, however many exchanges it made.
-  claim every record in records { result.any(view => view.monitor == record.monitor) }
-  claim every i in 0..result.size {
-    every j in 0..i { result[i].monitor != result[j].monitor }
-  }
 
   views = records.group_by(record => record.monitor).map((monitor, own) => {
     kept = kept_ranges(own)

@@ -38,8 +38,8 @@ pub spec fn records_in(number: PeriodNumber, records: [Record], length: Minutes)
 pub spec fn is_shown(verdict: Verdict, own: [Record], voters: Size, limit: Limit) -> Bool {
   (verdict == :wrong) == assessment.most_show(own, voters, limit, :outside)
     and (verdict == :right) == assessment.most_show(own, voters, limit, :inside)
-    and (verdict != :wrong or assessment.most_saw_it_outside(own, voters, limit))
-    and (verdict != :right or assessment.most_saw_it_inside(own, voters, limit))
+    and (verdict != :wrong or assessment.most_ever_saw(own, voters, limit, :outside))
+    and (verdict != :right or assessment.most_ever_saw(own, voters, limit, :inside))
 }
 
 pub spec fn Period.names(self, monitor: Text) -> Bool {

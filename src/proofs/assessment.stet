@@ -66,21 +66,13 @@ proof fn sound_views_are_right(
     >= names.count(monitor => is_sound(records, monitor, truth))
 }
 
-proof fn outside_votes_have_witnesses(records: [Record], voters: Size, limit: Limit) {
-  claim if most_show(records, voters, limit, :outside) {
-    most_saw_it_outside(records, voters, limit)
-  }
+proof fn votes_have_witnesses(records: [Record], voters: Size, limit: Limit, side: Placement) {
+  require side != :unsure
+
+  claim if most_show(records, voters, limit, side) { most_ever_saw(records, voters, limit, side) }
 
   prove every monitor in monitors(records) {
-    if vote(records, monitor, limit) == :outside { saw_it_outside(records, monitor, limit) }
-  }
-}
-
-proof fn inside_votes_have_witnesses(records: [Record], voters: Size, limit: Limit) {
-  claim if most_show(records, voters, limit, :inside) { most_saw_it_inside(records, voters, limit) }
-
-  prove every monitor in monitors(records) {
-    if vote(records, monitor, limit) == :inside { saw_it_inside(records, monitor, limit) }
+    if vote(records, monitor, limit) == side { ever_saw(records, monitor, limit, side) }
   }
 }
 
@@ -100,9 +92,9 @@ proof fn one_sided_evidence_votes(records: [Record], voters: Size, limit: Limit,
 
 proof fn sightings_follow_exchanges(records: [Record], monitor: Text, limit: Limit) {
   claim seen_by(records, monitor, limit).any(seen => seen.side == :outside)
-    == saw_it_outside(records, monitor, limit)
+    == ever_saw(records, monitor, limit, :outside)
   claim seen_by(records, monitor, limit).any(seen => seen.side == :inside)
-    == saw_it_inside(records, monitor, limit)
+    == ever_saw(records, monitor, limit, :inside)
 }
 
 proof fn contradiction_makes_a_dissenter(

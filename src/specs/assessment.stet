@@ -60,31 +60,25 @@ pub spec fn most_are_sound(records: [Record], voters: Size, truth: Offset) -> Bo
   2 * monitors(records).count(monitor => is_sound(records, monitor, truth)) > voters
 }
 
-// More than half of the monitors made a possible exchange whose own range is wholly outside.
-pub spec fn most_saw_it_outside(records: [Record], voters: Size, limit: Limit) -> Bool {
-  2 * monitors(records).count(monitor => saw_it_outside(records, monitor, limit)) > voters
-}
-
-spec fn saw_it_outside(records: [Record], monitor: Text, limit: Limit) -> Bool {
+// The monitor made a possible exchange whose own range is wholly on this side of the limit.
+spec fn ever_saw(records: [Record], monitor: Text, limit: Limit, side: Placement) -> Bool {
   any record in records {
     record.monitor == monitor
       and record.exchange.measure() is :possible(range)
-      and (ranges.is_too_fast(range.low, limit) or ranges.is_too_slow(range.high, limit))
+      and is_wholly_on(side, range, limit)
   }
 }
 
-// More than half of the monitors made a possible exchange whose own range is wholly inside.
-pub spec fn most_saw_it_inside(records: [Record], voters: Size, limit: Limit) -> Bool {
-  2 * monitors(records).count(monitor => saw_it_inside(records, monitor, limit)) > voters
+spec fn is_wholly_on(side: Placement, range: Range, limit: Limit) -> Bool {
+  match side {
+    :inside => ranges.is_allowed(range.low, limit) and ranges.is_allowed(range.high, limit)
+    :outside => ranges.is_too_fast(range.low, limit) or ranges.is_too_slow(range.high, limit)
+    :unsure => false
+  }
 }
 
-spec fn saw_it_inside(records: [Record], monitor: Text, limit: Limit) -> Bool {
-  any record in records {
-    record.monitor == monitor
-      and record.exchange.measure() is :possible(range)
-      and ranges.is_allowed(range.low, limit)
-      and ranges.is_allowed(range.high, limit)
-  }
+pub spec fn most_ever_saw(records: [Record], voters: Size, limit: Limit, side: Placement) -> Bool {
+  2 * monitors(records).count(monitor => ever_saw(records, monitor, limit, side)) > voters
 }
 
 // The monitor has a possible exchange, and each of those is wholly on this side of the limit.
@@ -99,8 +93,8 @@ spec fn most_always_saw(records: [Record], voters: Size, limit: Limit, side: Pla
 
 // The monitor made a possible exchange that's wholly on the other side of the limit.
 pub spec fn contradicts(records: [Record], monitor: Text, limit: Limit, verdict: Verdict) -> Bool {
-  (verdict == :right and saw_it_outside(records, monitor, limit))
-    or (verdict == :wrong and saw_it_inside(records, monitor, limit))
+  (verdict == :right and ever_saw(records, monitor, limit, :outside))
+    or (verdict == :wrong and ever_saw(records, monitor, limit, :inside))
 }
 
 // An impossible exchange is no evidence for anyone, wherever it stands in the file.
@@ -127,19 +121,19 @@ pub proof fn absence_cannot_mislead(
   require own.all(record => records.has(record))
   require voters == monitors(records).size, most_are_sound(records, voters, truth)
 
-  claim if ranges.is_allowed(truth, limit) { not most_saw_it_outside(own, voters, limit) }
-  claim if not ranges.is_allowed(truth, limit) { not most_saw_it_inside(own, voters, limit) }
+  claim if ranges.is_allowed(truth, limit) { not most_ever_saw(own, voters, limit, :outside) }
+  claim if not ranges.is_allowed(truth, limit) { not most_ever_saw(own, voters, limit, :inside) }
 
   part_has_no_more_unsound(own, records, truth)
   prove every monitor in monitors(own) {
     if is_sound(records, monitor, truth) and ranges.is_allowed(truth, limit) {
-      not saw_it_outside(own, monitor, limit)
+      not ever_saw(own, monitor, limit, :outside)
     }
   }
 
   prove every monitor in monitors(own) {
     if is_sound(records, monitor, truth) and not ranges.is_allowed(truth, limit) {
-      not saw_it_inside(own, monitor, limit)
+      not ever_saw(own, monitor, limit, :inside)
     }
   }
 }
