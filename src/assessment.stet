@@ -23,128 +23,113 @@ table finding(was_accepted: Bool, verdict: Verdict) -> Finding {
   false | :undecided => :unproven_rejection
 }
 
-pub data Assessment {
-  old_verdict: OldVerdict,
-  views: List<View>,
-  voters: Size,  // This counts all of the server's monitors, even those with no view.
-  agreed: Range?,
-  monitors_showing_move: Int?,  // This is none unless they're a majority.
-  verdict: Verdict,
-  dissenters: List<Dissenter>,
-  finding: Finding,
-}
-
 // What a row of the report shows.
 pub data Summary {
   old_verdict: OldVerdict,
   agreed: Range?,
   inside: Int,
   outside: Int,
-  voters: Size,
+  voters: Size,  // This counts all of the server's monitors, even those with no view.
   verdict: Verdict,
   finding: Finding,
 }
 
-pub fn Assessment.summary(self) -> Summary {
-  Summary {
-    old_verdict: @old_verdict,
-    agreed: @agreed,
-    inside: votes.tally(@views, :inside),
-    outside: votes.tally(@views, :outside),
-    voters: @voters,
-    verdict: @verdict,
-    finding: @finding,
-  }
+pub data Assessment {
+  summary: Summary,
+  views: List<View>,
+  monitors_showing_move: Int?,  // This is none unless they're a majority.
+  dissenters: List<Dissenter>,
 }
 
-// If these are only some of the server's exchanges, `all_monitors` says how many monitors it has.
-pub fn assess(records: [Record], limit: Limit, all_monitors: Size? = none) -> Assessment {
+// The records may be only some of the server's, so `voters` says how many monitors it has in all.
+pub fn assess(records: [Record], limit: Limit, voters: Size) -> Assessment {
   require records.size > 0
-  proved require if all_monitors is some(count) { monitors(records).size <= count }
+  proved require monitors(records).size <= voters
 
-  claim result.voters == (all_monitors else monitors(records).size)
+  claim result.summary.voters == voters
   claim are_views_of(result.views, records, limit)
-  claim (result.verdict == :wrong) == most_show(records, result.voters, limit, :outside)
-  claim (result.verdict == :right) == most_show(records, result.voters, limit, :inside)
-  claim (result.verdict == :wrong) == votes.most_place(result.views, result.voters, :outside)
-  claim (result.verdict == :right) == votes.most_place(result.views, result.voters, :inside)
+  claim (result.summary.verdict == :wrong) == most_show(records, voters, limit, :outside)
+  claim (result.summary.verdict == :right) == most_show(records, voters, limit, :inside)
+  claim (result.summary.verdict == :wrong) == votes.most_place(result.views, voters, :outside)
+  claim (result.summary.verdict == :right) == votes.most_place(result.views, voters, :inside)
 
-  claim votes.is_agreed_range(result.agreed, result.views, result.voters)
-  claim votes.are_dissenters(result.dissenters, result.views, result.voters, result.agreed)
+  claim votes.is_agreed_range(result.summary.agreed, result.views, voters)
+  claim votes.are_dissenters(result.dissenters, result.views, voters, result.summary.agreed)
 
   // A server has moved exactly when most of its monitors show that, and their number is correct.
-  claim (result.monitors_showing_move is not none)
-    == (2 * count_showing_move(records) > result.voters)
+  claim (result.monitors_showing_move is not none) == (2 * count_showing_move(records) > voters)
   claim if result.monitors_showing_move is some(showing) { showing == count_showing_move(records) }
 
   // The old verdict is what the old module said of all of the exchanges, with the same limit.
   claim any Legacy.judge(given, given_limit) returned answer {
     given == records.map(record => record.exchange)
       and given_limit == limit
-      and answer == result.old_verdict
+      and answer == result.summary.old_verdict
   }
 
-  claim (result.finding == :wrongly_accepted)
-    == (result.old_verdict.is_accepted and votes.most_place(result.views, result.voters, :outside))
-  claim (result.finding == :wrongly_rejected)
-    == (not result.old_verdict.is_accepted
-      and votes.most_place(result.views, result.voters, :inside))
-  claim (result.finding == :unproven_acceptance)
-    == (result.old_verdict.is_accepted and result.verdict == :undecided)
-  claim (result.finding == :unproven_rejection)
-    == (not result.old_verdict.is_accepted and result.verdict == :undecided)
+  claim (result.summary.finding == :wrongly_accepted)
+    == (result.summary.old_verdict.is_accepted and votes.most_place(result.views, voters, :outside))
+  claim (result.summary.finding == :wrongly_rejected)
+    == (not result.summary.old_verdict.is_accepted
+      and votes.most_place(result.views, voters, :inside))
+  claim (result.summary.finding == :unproven_acceptance)
+    == (result.summary.old_verdict.is_accepted and result.summary.verdict == :undecided)
+  claim (result.summary.finding == :unproven_rejection)
+    == (not result.summary.old_verdict.is_accepted and result.summary.verdict == :undecided)
 
   // No server is condemned by impossible exchanges, or by the way that ranges are combined.
-  claim if result.verdict == :wrong { most_ever_saw(records, result.voters, limit, :outside) } by {
-    votes_have_witnesses(records, result.voters, limit, :outside)
+  claim if result.summary.verdict == :wrong { most_ever_saw(records, voters, limit, :outside) } by {
+    votes_have_witnesses(records, voters, limit, :outside)
   }
 
   // No server is cleared unless most monitors saw it inside, however its clock moved.
-  claim if result.verdict == :right { most_ever_saw(records, result.voters, limit, :inside) } by {
-    votes_have_witnesses(records, result.voters, limit, :inside)
+  claim if result.summary.verdict == :right { most_ever_saw(records, voters, limit, :inside) } by {
+    votes_have_witnesses(records, voters, limit, :inside)
   }
 
   // Evidence that all points one way is never thrown away.
-  claim if most_always_saw(records, result.voters, limit, :outside) { result.verdict == :wrong }
+  claim if most_always_saw(records, voters, limit, :outside) { result.summary.verdict == :wrong }
 
-  claim if most_always_saw(records, result.voters, limit, :inside) { result.verdict == :right } by {
-    one_sided_evidence_votes(records, result.voters, limit, :inside)
+  claim if most_always_saw(records, voters, limit, :inside) {
+    result.summary.verdict == :right
+  } by {
+    one_sided_evidence_votes(records, voters, limit, :inside)
   }
 
   claim every view in result.views {
-    if result.verdict == :right and always_saw(records, view.monitor, limit, :outside) {
+    if result.summary.verdict == :right and always_saw(records, view.monitor, limit, :outside) {
       result.dissenters.any(named => named.view == view and named.dissent == :overall)
     }
   } by {
-    one_sided_evidence_votes(records, result.voters, limit, :outside)
+    one_sided_evidence_votes(records, voters, limit, :outside)
   }
 
   // A monitor that contradicts the verdict is named once, whatever its other exchanges show.
   claim every monitor: Text {
-    if contradicts(records, monitor, limit, result.verdict) {
+    if contradicts(records, monitor, limit, result.summary.verdict) {
       result.dissenters.count(named => named.view.monitor == monitor) == 1
     }
   } by {
-    contradiction_makes_a_dissenter(result, records, monitor, limit)
+    contradiction_makes_a_dissenter(result, records, voters, monitor, limit)
   }
 
   // While most monitors are sound, no exchanges that the others send can do harm.
   claim every truth: Offset {
-    if most_are_sound(records, result.voters, truth) {
-      result.verdict
+    if most_are_sound(records, voters, truth) {
+      result.summary.verdict
           != (if ranges.is_allowed(truth, limit) { Verdict.wrong } else { Verdict.right })
-        and (result.agreed is some(span) and span.low <= truth <= span.high)
+        and (result.summary.agreed is some(span) and span.low <= truth <= span.high)
         and result.dissenters.all(named => not is_sound(records, named.view.monitor, truth))
     }
   } by {
-    sound_views_are_right(result.views, records, result.voters, limit, truth)
-    votes.minority_cannot_mislead(result.views, result.voters, limit, truth)
-    sound_monitors_are_not_named(result, records, limit, truth)
+    sound_views_are_right(result.views, records, voters, limit, truth)
+    votes.minority_cannot_mislead(result.views, voters, limit, truth)
+    sound_monitors_are_not_named(result, records, voters, limit, truth)
   }
 
   // Nor can they have a steady clock said to have moved.
   claim every truth: Offset {
-    if most_are_sound(records, result.voters, truth) { result.monitors_showing_move is none }
+    if most_are_sound(records, voters, truth) { result.monitors_showing_move is none }
   } by {
     sound_monitors_show_no_move(records, truth)
   }
@@ -152,20 +137,23 @@ pub fn assess(records: [Record], limit: Limit, all_monitors: Size? = none) -> As
   // The old module gets the impossible exchanges too, since it never set any aside.
   old_verdict = Legacy.judge(records.map(record => record.exchange), limit)
   views = monitor_views(records, limit)
-  voters = all_monitors else views.size
   proof votes_follow_exchanges(views, records, voters, limit, :outside)  // This decides `wrong`.
   proof votes_follow_exchanges(views, records, voters, limit, :inside)   // This decides `right`.
   proof moves_follow_exchanges(views, records, limit)
   verdict = votes.verdict(views, voters)
   Assessment {
-    old_verdict,
-    views,
-    voters,
-    agreed: votes.agreed_range(views, voters),
+    summary: Summary {
+      old_verdict,
+      agreed: votes.agreed_range(views, voters),
+      inside: votes.tally(views, :inside),
+      outside: votes.tally(views, :outside),
+      voters,
+      verdict,
+      finding: finding(old_verdict.is_accepted, verdict),
+    },
     monitors_showing_move: votes.monitors_showing_move(views, voters),
-    verdict,
     dissenters: votes.dissenters(views, voters),
-    finding: finding(old_verdict.is_accepted, verdict),
+    views,
   }
 }
 

@@ -3,7 +3,13 @@ import ./samples { even_exchange, exchange_at, ordinary_day, rollover }
 
 fn from(monitor: Str, exchange: Exchange) -> Record { Record { line: 1, monitor, exchange } }
 
-fn finding_for(exchange: Exchange) -> Finding { assess([from("oslo", exchange)], 100).finding }
+fn assess_whole(records: [Record], limit: Limit = 100) -> Assessment {
+  assess(records, limit, count_monitors(records))
+}
+
+fn finding_for(exchange: Exchange) -> Finding {
+  assess_whole([from("oslo", exchange)]).summary.finding
+}
 
 test "each pair of verdicts has its finding" {
   expect finding_for(even_exchange(20, 5)) == :confirmed
@@ -17,21 +23,21 @@ test "each pair of verdicts has its finding" {
 test "a busy monitor can't outvote two quiet ones" {
   records = List.filled(50, from("busy", even_exchange(900, 5)))
     + [from("oslo", even_exchange(0, 5)), from("lima", even_exchange(0, 5))]
-  assessment = assess(records, 100)
-  expect assessment.finding == :wrongly_rejected
-  expect assessment.dissenters.map(named => named.view.monitor) == ["busy"]
+  assessed = assess_whole(records)
+  expect assessed.summary.finding == :wrongly_rejected
+  expect assessed.dissenters.map(named => named.view.monitor) == ["busy"]
 }
 
 test "a few monitors can't condemn a server while the rest are absent" {
   records = [from("oslo", even_exchange(900, 5)), from("lima", even_exchange(900, 5))]
-  expect assess(records, 100, all_monitors: 3).verdict == :wrong
-  expect assess(records, 100, all_monitors: 4).verdict == :undecided
+  expect assess(records, 100, voters: 3).summary.verdict == :wrong
+  expect assess(records, 100, voters: 4).summary.verdict == :undecided
 }
 
 test "an impossible exchange sways only the old verdict" {
   impossible = exchange_at(ordinary_day, [0, 0, 9_000_000, 10_000])
-  assessment = assess([from("oslo", even_exchange(0, 5)), from("oslo", impossible)], 100)
-  expect assessment.finding == :wrongly_rejected
+  assessed = assess_whole([from("oslo", even_exchange(0, 5)), from("oslo", impossible)])
+  expect assessed.summary.finding == :wrongly_rejected
   expect finding_for(impossible) == :unproven_rejection
 }
 
@@ -41,7 +47,7 @@ fn lone_verdict(ends: [(Int, Int)]) -> Verdict {
     from("oslo", exchange_at(ordinary_day, [0, high * 1000, high * 1000, (high - low) * 1000]))
   })
 
-  assess(records, 100).verdict
+  assess_whole(records).summary.verdict
 }
 
 test "a clock that moved is judged by the exchanges that are sure of it" {
@@ -63,7 +69,7 @@ test "a clock that was outside at each exchange isn't said to be wrongly rejecte
     [even_exchange(-110, 125), even_exchange(400, 400)],
   )
   records = exchanges.map(exchange => from("oslo", exchange))
-  expect assess(records, 100).finding == :unproven_rejection
+  expect assess_whole(records).summary.finding == :unproven_rejection
 }
 
 fn swinging(monitor: Str) -> List<Record> {
@@ -71,26 +77,26 @@ fn swinging(monitor: Str) -> List<Record> {
 }
 
 test "a clock whose errors cancel in the old average was wrongly accepted" {
-  expect assess(swinging("oslo") + swinging("lima"), 100).finding == :wrongly_accepted
+  expect assess_whole(swinging("oslo") + swinging("lima")).summary.finding == :wrongly_accepted
 }
 
 test "a monitor that's far out on both sides dissents" {
   records = [from("oslo", even_exchange(0, 5)), from("lima", even_exchange(0, 5))]
-  expect assess(records + swinging("pune"), 100).dissenters.map(named => named.view.monitor)
+  expect assess_whole(records + swinging("pune")).dissenters.map(named => named.view.monitor)
     == ["pune"]
 }
 
 test "a move takes more than half of all the monitors, even those with no possible exchange" {
   steady = from("oslo", even_exchange(0, 5))
   mute = from("cork", exchange_at(ordinary_day, [0, 0, 9_000_000, 10_000]))
-  expect assess(swinging("lima") + swinging("pune") + [steady], 100).monitors_showing_move == 2
-  expect assess(swinging("lima") + swinging("pune") + [steady, mute], 100).monitors_showing_move
+  expect assess_whole(swinging("lima") + swinging("pune") + [steady]).monitors_showing_move == 2
+  expect assess_whole(swinging("lima") + swinging("pune") + [steady, mute]).monitors_showing_move
     is none
 }
 
 test "monitors that only differ from each other show no move" {
   records = [from("oslo", even_exchange(0, 5)), from("lima", even_exchange(900, 5))]
-  expect assess(records.repeat(2), 100).monitors_showing_move is none
+  expect assess_whole(records.repeat(2)).monitors_showing_move is none
 }
 
 test "a steady clock that's 68 years off is wrong, though its ranges fall at both ends" {
@@ -100,7 +106,7 @@ test "a steady clock that's 68 years off is wrong, though its ranges fall at bot
     from("oslo", Exchange { ..exact, server_received: at_server, server_sent: at_server })
   })
 
-  expect assess(records, 100).verdict == :wrong
+  expect assess_whole(records).summary.verdict == :wrong
 }
 
 // The model works in whole seconds that never roll over, and tries each offset in turn.
@@ -171,10 +177,11 @@ test "matches a model that tries every offset" (trips: Trips) {
   popular = offsets_between(-9, 9)
     .filter(offset => 2 * views.count(view => view.has(offset)) > monitors.size)
 
-  actual = assess(trips.map(trip => trip.record()), limit * 1000)
-  expect (actual.verdict == :right, actual.verdict == :wrong) == (is_right, is_wrong)
-  expect actual.agreed?.low == popular.first().map(offset => i128(offset) * (1 << 32))
-  expect actual.agreed?.high == popular.last().map(offset => i128(offset) * (1 << 32))
+  actual = assess_whole(trips.map(trip => trip.record()), limit * 1000)
+  expect (actual.summary.verdict == :right, actual.summary.verdict == :wrong)
+    == (is_right, is_wrong)
+  expect actual.summary.agreed?.low == popular.first().map(offset => i128(offset) * (1 << 32))
+  expect actual.summary.agreed?.high == popular.last().map(offset => i128(offset) * (1 << 32))
   for i, monitor in monitors {
     misses = views[i].size > 0
       and popular.size > 0

@@ -130,7 +130,7 @@ fn judge_period(number: PeriodNumber, own: [Record], voters: Size, limit: Limit)
   claim result.is_judged_on(own, limit)
 
   assessed = assessment.assess(own, limit, voters)
-  period = Period { number, summary: assessed.summary(), visits: visits(assessed, number) }
+  period = Period { number, summary: assessed.summary, visits: visits(assessed, number) }
   prove every named in assessed.dissenters { assessed.views.has(named.view) }
   prove every named in assessed.dissenters {
     period.visits.map(visit => visit.monitor).has(named.view.monitor)

@@ -119,15 +119,18 @@ fn Body.text(take self, heading: Str) -> Text {
 }
 
 fn whole_file(saved: Archive, limit: Limit, hide_confirmed: Bool) -> Body {
+  // Every majority is of all the server's monitors.
+  claim before assessment.assess(given, _, voters) { voters == assessment.monitors(given).size }
+
   var body = Body(["Server"], hide_confirmed)
   for server in saved.by_server.keys().sorted() {
     records = saved.by_server.get(server) else panic("a map has each of its keys")
-    assessed = assessment.assess(records, limit)
+    assessed = assessment.assess(records, limit, assessment.count_monitors(records))
     body.add(Entry {
       server,
-      rows: [cells([server], assessed.summary())],
+      rows: [cells([server], assessed.summary)],
       notes: move_notes(assessed) + dissent_notes(assessed) + exchange_notes(records),
-      findings: [assessed.finding],
+      findings: [assessed.summary.finding],
     })
   }
 
@@ -177,7 +180,7 @@ fn cell(column: Column, summary: Summary) -> Text {
 
 fn move_notes(assessed: Assessment) -> List<Note> {
   showing = assessed.monitors_showing_move else return []
-  who = "{showing} of {assessed.voters} monitors"
+  who = "{showing} of {assessed.summary.voters} monitors"
   [Note { topic: :moving, text: "its offset moved, as {who} show, so try --period-minutes" }]
 }
 

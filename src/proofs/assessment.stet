@@ -100,22 +100,21 @@ proof fn sightings_follow_exchanges(records: [Record], monitor: Text, limit: Lim
 proof fn contradiction_makes_a_dissenter(
   assessed: Assessment,
   records: [Record],
+  voters: Size,
   monitor: Text,
   limit: Limit,
 ) {
-  require are_views_of(assessed.views, records, limit), assessed.views.size <= assessed.voters
-  require votes.are_dissenters(
-    assessed.dissenters, assessed.views, assessed.voters, assessed.agreed,
-  )
-  require assessed.verdict == votes.verdict(assessed.views, assessed.voters)
-  require contradicts(records, monitor, limit, assessed.verdict)
+  require are_views_of(assessed.views, records, limit), assessed.views.size <= voters
+  require votes.are_dissenters(assessed.dissenters, assessed.views, voters, assessed.summary.agreed)
+  require assessed.summary.verdict == votes.verdict(assessed.views, voters)
+  require contradicts(records, monitor, limit, assessed.summary.verdict)
 
   claim assessed.dissenters.count(named => named.view.monitor == monitor) == 1
 
   sightings_follow_exchanges(records, monitor, limit)
   prove every view in assessed.views {
     if view.monitor == monitor {
-      votes.contrary_sightings(view, assessed.views, assessed.voters).size > 0
+      votes.contrary_sightings(view, assessed.views, voters).size > 0
     }
   }
 
@@ -137,23 +136,22 @@ proof fn sound_sightings(records: [Record], monitor: Text, limit: Limit, truth: 
 proof fn sound_monitors_are_not_named(
   assessed: Assessment,
   records: [Record],
+  voters: Size,
   limit: Limit,
   truth: Offset,
 ) {
-  require are_views_of(assessed.views, records, limit), assessed.views.size <= assessed.voters
-  require votes.are_dissenters(
-    assessed.dissenters, assessed.views, assessed.voters, assessed.agreed,
-  )
-  require votes.is_agreed_range(assessed.agreed, assessed.views, assessed.voters)
-  require most_are_sound(records, assessed.voters, truth)
+  require are_views_of(assessed.views, records, limit), assessed.views.size <= voters
+  require votes.are_dissenters(assessed.dissenters, assessed.views, voters, assessed.summary.agreed)
+  require votes.is_agreed_range(assessed.summary.agreed, assessed.views, voters)
+  require most_are_sound(records, voters, truth)
 
   claim assessed.dissenters.all(named => not is_sound(records, named.view.monitor, truth))
 
-  sound_views_are_right(assessed.views, records, assessed.voters, limit, truth)
-  votes.minority_cannot_mislead(assessed.views, assessed.voters, limit, truth)
+  sound_views_are_right(assessed.views, records, voters, limit, truth)
+  votes.minority_cannot_mislead(assessed.views, voters, limit, truth)
   prove every view in assessed.views {
     if is_sound(records, view.monitor, truth) {
-      votes.contrary_sightings(view, assessed.views, assessed.voters).size == 0
+      votes.contrary_sightings(view, assessed.views, voters).size == 0
     }
   } by {
     sound_sightings(records, view.monitor, limit, truth)
