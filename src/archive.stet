@@ -71,6 +71,7 @@ fn parse_exchange(timestamps: [[u8]]) -> Exchange {
   require timestamps.size == 4
 
   var packed = List<u8>()
+  packed.reserve(legacy.record_size)
   for field in timestamps {
     packed.extend(packed_timestamp(field) else fail Problem.bad_timestamp)
   }

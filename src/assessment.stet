@@ -160,7 +160,16 @@ pub fn assess(records: [Record], limit: Limit, voters: Size) -> Assessment {
 pub fn count_monitors(records: [Record]) -> Size {
   claim result == monitors(records).size
 
-  names = Set.of(records.map(record => record.monitor))
+  // Set.of would need a copy of the name in every record.
+  var names = Set<Text>()
+  for at, record in records {
+    invariant every name: Text {
+      names.has(name) == records[..at].any(each => each.monitor == name)
+    }
+
+    names.add(record.monitor)
+  }
+
   proof same_names(names.keys(), monitors(records))
   names.size
 }
