@@ -1,12 +1,12 @@
 // Words the comparison: each server's rows, then notes, then the totals.
-import time
 import unicode { Align }
-import ./archive { Archive, Record }
-import ./assessment { Assessment, Finding, Summary }
+import ./archive { Archive }
+import ./assessment { Finding, Summary }
 import ./history { Standing }
 import ./periods { Minutes }
-import ./ranges { Limit, Range, ticks_per_second }
-import ./votes { Dissenter, View }
+import ./ranges { Limit }
+import ./report/formats { range_text, time_text }
+import ./report/notes { Note, dissent_notes, exchange_notes, move_notes, period_notes }
 
 table Column  | heading: Str    | align: Align {
   old_average | "Old average"   | :right
@@ -43,17 +43,6 @@ fn comparison(saved: Archive, limit: Limit, length: Minutes?, hide_confirmed: Bo
   heading.add("Each period lasts {minutes} min, and times are UTC.\n")
   by_period(saved, limit, minutes, hide_confirmed).text(heading)
 }
-
-// What a note is about, and whether it's printed even if its server is hidden.
-table Topic  | outlasts_row: Bool {
-  moving     | false
-  dissent    | true
-  set_aside  | true
-  zero       | true
-  straddling | false
-}
-
-data Note { topic: Topic, text: Text }
 
 // All that there is to say of one server. It has a finding for each period that was judged.
 type Entry { server: Text, rows: List<List<Text>>, notes: List<Note>, findings: List<Finding> }
@@ -178,70 +167,6 @@ fn cell(column: Column, summary: Summary) -> Text {
   }
 }
 
-fn move_notes(assessed: Assessment) -> List<Note> {
-  showing = assessed.monitors_showing_move else return []
-  who = "{showing} of {assessed.summary.voters} monitors"
-  [Note { topic: :moving, text: "its offset moved, as {who} show, so try --period-minutes" }]
-}
-
-fn dissent_notes(assessed: Assessment) -> List<Note> {
-  assessed.dissenters
-    .sorted_by(named => named.view.monitor[..])
-    .map(named => Note { topic: :dissent, text: dissent_text(named) })
-}
-
-fn dissent_text(named: Dissenter) -> Text {
-  view = named.view
-  match named.dissent {
-    :overall => "{view.monitor} dissents, and {opinion(view)}"
-    :at_times(first, count) => {
-      when = "in {count} of {view.sightings.size} exchanges, first at line {first.line}"
-      "{view.monitor} dissents at times, and places it {first.side.name} the limit {when}"
-    }
-  }
-}
-
-fn opinion(view: View) -> Text {
-  // Such a range is only the gap between exchanges that are outside on opposite sides.
-  if view.vote == :outside and view.holds(0) { return "finds it both too fast and too slow" }
-  "places it at {range_text(view.range)}"
-}
-
-fn period_notes(dissenters: [history.PeriodDissenter], length: Minutes) -> List<Note> {
-  dissenters.sorted_by(named => named.monitor[..]).map(named => {
-    first = time_text(named.first * length)
-    when = "in {named.dissenting} of {named.present} periods, first at {first}"
-    Note { topic: :dissent, text: "{named.monitor} dissents {when}" }
-  })
-}
-
-fn exchange_notes(records: [Record]) -> List<Note> {
-  // There's a note for each exchange that's set aside, of the kind that hiding keeps.
-  claim result.count(note => note.topic == :set_aside)
-    == records.count(record => record.exchange.measure() is :impossible(_))
-
-  records.filter_map(exchange_note)
-}
-
-fn exchange_note(record: Record) -> Note? {
-  claim (result?.topic == :set_aside) == (record.exchange.measure() is :impossible(_))
-  claim (result?.topic == :zero)
-    == (record.exchange.measure() is :possible(_) and record.exchange.has_zero())
-
-  which = "line {record.line}, from {record.monitor},"
-  if record.exchange.measure() is :impossible(flaw) {
-    return Note { topic: :set_aside, text: "{which} is set aside: {flaw.message}" }
-  }
-
-  if record.exchange.has_zero() {
-    doubt = "which is read as the rollover but may mean unknown"
-    return Note { topic: :zero, text: "{which} has a timestamp of zero, {doubt}" }
-  }
-
-  if not record.exchange.straddles_rollover() { return none }
-  Note { topic: :straddling, text: "{which} straddles the rollover" }
-}
-
 fn totals(findings: [Finding], noun: Str) -> Text {
   counts = Finding.all.map(kind => "{findings.count(each => each == kind)} {kind.label}")
   totals_line(findings.size, noun, counts)
@@ -259,32 +184,4 @@ fn totals_line(total: Int, noun: Str, counts: [Text]) -> Text {
 fn hidden_line(count: Int) -> Text {
   servers = if count == 1 { "server is" } else { "servers are" }
   "{count} confirmed {servers} left out of the table.\n"
-}
-
-const seconds_from_1900_to_1970 = 2_208_988_800
-
-// Writes a number of minutes since 1900 as a time such as 2027-01-08 07:00.
-fn time_text(minutes: Size) -> Text {
-  moment = Moment.checked_from_seconds(minutes * 60 - seconds_from_1900_to_1970)
-    else panic("no period ends after 2104")
-  clock = time.time_of_day(moment)
-  "{time.date(moment)} {clock.hour.zero_pad(2)}:{clock.minute.zero_pad(2)}"
-}
-
-type Milliseconds = Decimal(3)
-
-// Rounds outward to microseconds, so that what's printed holds all of the exact range.
-fn ends_in_micros(range: Range) -> (Int, Int) {
-  claim result.0 * (1 << 32) <= range.low * 1_000_000 < (result.0 + 1) * (1 << 32)
-  claim (result.1 - 1) * (1 << 32) < range.high * 1_000_000 <= result.1 * (1 << 32)
-
-  low = (range.low * 1_000_000).floor_div(ticks_per_second)
-  high = -(-range.high * 1_000_000).floor_div(ticks_per_second)
-  (Int(low), Int(high))
-}
-
-fn range_text(known: Range?) -> Text {
-  range = known else return "none"
-  (low, high) = ends_in_micros(range)
-  "{Milliseconds.units(low)} to {Milliseconds.units(high)}"
 }
