@@ -8,7 +8,7 @@ fn archive_of(lines: [Text]) -> Archive {
   saved
 }
 
-fn report_on(lines: [Text]) -> Text { report(archive_of(lines), 100) }
+fn report_on(lines: [Text]) -> Text { report(archive_of(lines), 100, none, hide_confirmed: false) }
 
 test "a report with nothing to note has only the table and the totals" {
   expect report_on(["tick oslo {spanning("07:10", -31.25, 31.25)}"]) == """
@@ -33,7 +33,7 @@ test "a dissenter that saw both sides isn't said to place the server between the
 
 test "the totals write every number in plain digits" {
   count = each(2, 999, 1000, 4000)
-  expect totals(List.filled(count, Finding.confirmed), "server")
+  expect totals(List.filled(count, Finding.confirmed), standings: [], length: none)
     == "{count} servers: 0 wrongly accepted, 0 wrongly rejected, 0 accepted without proof, 0 rejected without proof, {count} confirmed.\n"
   expect hidden_line(count) == "{count} confirmed servers are left out of the table.\n"
 }
@@ -70,8 +70,8 @@ fn expect_model_report(trips: [Trip]) {
   limit = each(0, 31, 100, 125)
   saved = archive_of(model.file_lines(trips))
   expected = model.report_lines(trips, limit)
-  expect model.unpadded_lines(report(saved, limit)) == expected
-  expect model.unpadded_lines(report(saved, limit, hide_confirmed: true))
+  expect model.unpadded_lines(report(saved, limit, none, hide_confirmed: false)) == expected
+  expect model.unpadded_lines(report(saved, limit, none, hide_confirmed: true))
     == model.without_confirmed(expected)
 }
 
@@ -108,7 +108,7 @@ fn expect_model_periods(trips: [Trip]) {
   saved = archive_of(model.file_lines(trips))
   for (limit, length) in [(31, 1), (125, 1), (100, 2), (125, 3), (0, 7), (125, 60)] {
     expected = model.period_report_lines(trips, limit, length)
-    expect model.unpadded_lines(report(saved, limit, length)) == expected
+    expect model.unpadded_lines(report(saved, limit, length, hide_confirmed: false)) == expected
     expect model.unpadded_lines(report(saved, limit, length, hide_confirmed: true))
       == model.without_confirmed(expected)
   }
@@ -125,7 +125,7 @@ test "the longest periods can be reported at both ends of time" {
     "tick oslo{" 7fffffff.ffffffff".repeat(4)}",
     "tick oslo{" 80000000.00000000".repeat(4)}",
   ])
-  text = report(saved, 100, 44_640)
+  text = report(saved, 100, 44_640, hide_confirmed: false)
   expect text.lines()[4].starts_with("tick    1967-12-27 00:00  1968-01-27 00:00 ")
   expect text.lines()[5].starts_with("tick    2104-02-16 00:00  2104-03-18 00:00 ")
 }
