@@ -20,12 +20,15 @@ Rules 2 and 5 don't reach an offset within a network delay of 68 years, which is
 - White space means spaces, tabs, form feeds and CRs. A lone CR, a form feed, U+0085 or U+2028 doesn't end a line, so an exchange after one of the last three in a comment is skipped and counted.
 - A comment's first field includes its `#`, so a `#` with no space before just four timestamps isn't counted as ending in four.
 - The invisible characters that a name can't have include a no-break space, a zero-width joiner, U+2800, U+FFF9 to U+FFFB, and a byte-order mark that isn't at the start of the file.
-- The ends of the allowed range are allowed, and the limit can be at most 10^12 ms.
+- The ends of the allowed range are allowed. Ranges that touch share an offset.
 - One exchange that nothing contradicts can make a vote. One of 200 to 450 ms, among many of -125 to 125 ms, counts as Out.
 - The monitors that call a server wrong needn't agree on whether it's fast or slow, and nor need the periods in one row.
-- A move is noted whatever the verdict, even if it's by one tick and well inside the limit. The wording is the same for `1 of 1`.
+- A move is noted whatever the verdict, even if it's by one tick and well inside the limit. It's the server's first note, and its wording is the same for `1 of 1`. Reports with periods have no such note.
 - The old average includes the exchanges that are set aside, and those belong to a period like any others.
 - Servers are listed by name.
 - An exchange has at most one note: that it's set aside, or else that it has a zero, or else that it straddles the rollover.
-- A period in which a server has no exchange costs no time or memory.
-- A file with no exchanges gets no table, no totals and no count of hidden servers. If every server is hidden, the table's headings and the blank line after it go too.
+- A note on dissent at times counts the contrary exchanges, out of all that the monitor has with that server that aren't set aside. With periods, a dissenter's note counts the periods in which it dissents in either way, out of those in which it has any exchange with that server.
+- A period in which a server has no exchange costs no time or memory. A row runs up to just before its To, and has no agreed offset if one of its periods has none.
+- With periods, the totals count servers by the verdicts that they had, and then judged periods, not rows, by their findings.
+- Hidden servers are counted even if there are none. Columns fit the rows that are shown, and if none is, there's no table.
+- A file with no exchanges gets only a line that says so, and any count of comments.

@@ -8,6 +8,7 @@ with scenarios
 
 const sample: [u8] = embed "../sample/pool.txt"
 const sample_report: [u8] = embed "../sample/report.txt"
+const readme: [u8] = embed "../README.md"
 
 fn text_of(bytes: [u8]) -> Str { bytes.utf8() else panic("the samples are UTF-8") }
 
@@ -29,6 +30,11 @@ test "the sample's report, from a file or from standard input" {
   expected = CommandResult { stdout: text_of(sample_report) }
   expect run("pool.txt") == expected
   expect run("", text_of(sample).replace("\n", "\r\n")) == expected
+}
+
+test "README.md shows all that the command prints for the sample" {
+  printed = run("pool.txt").stdout.lines().map(line => "    {line}".trim_end() + "\n").join("")
+  expect readme.contains("$ tmp/main sample/pool.txt\n{printed}\n")
 }
 
 test "the limit applies to both the old verdict and the new" {
