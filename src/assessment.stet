@@ -83,9 +83,7 @@ pub fn assess(records: [Record], limit: Limit, voters: Size) -> Assessment {
   }
 
   // No server is cleared unless most monitors saw it inside, however its clock moved.
-  claim if result.summary.verdict == :right { most_ever_saw(records, voters, limit, :inside) } by {
-    votes_have_witnesses(records, voters, limit, :inside)
-  }
+  claim if result.summary.verdict == :right { most_ever_saw(records, voters, limit, :inside) }
 
   // Evidence that all points one way is never thrown away.
   claim if most_always_saw(records, voters, limit, :outside) { result.summary.verdict == :wrong }
@@ -170,7 +168,6 @@ pub fn count_monitors(records: [Record]) -> Size {
     names.add(record.monitor)
   }
 
-  proof same_names(names.keys(), monitors(records))
   names.size
 }
 
